@@ -1,0 +1,12 @@
+// A change of flights at the airport, with all that a row of the table can ask about it.
+import time
+
+// A terminal or an airline, such as 5, 2E, BA or U2.
+pub type Code = Text where not it.is_empty() and it.bytes.all(b => b is 'A'..='Z' | '0'..='9')
+
+pub type FlightNumber = Int where 1 <= it <= 9999
+
+pub data Leg { airline: Code, number: FlightNumber, terminal: Code }
+
+// `day` is the local date of the arrival.
+pub data Journey { day: time.DayNumber, arrival: Leg, departure: Leg }

@@ -1,0 +1,32 @@
+// A row of the airport's table: the journeys that it covers, and the time that they need.
+import ./journey { Code, Journey, Leg }
+
+pub type Minutes = Int where it >= 0
+
+// A range of flight numbers or of days, which includes both ends.
+pub data Span { first: Int, last: Int } where first <= last
+
+// What a row asks of one of the two flights. A field that's none covers anything.
+pub data Side { terminal: Code? = none, airline: Code? = none, flights: Span? = none }
+
+pub data Row {
+  name: Text,
+  arrival: Side = Side {},
+  departure: Side = Side {},
+  days: Span? = none,
+  minutes: Minutes,
+}
+
+pub fn Span.has(self, value: Int) -> Bool { @first <= value <= @last }
+
+pub fn Side.covers(self, leg: Leg) -> Bool {
+  if @flights is some(flights) and not flights.has(leg.number) { return false }
+  if @airline is some(airline) and airline != leg.airline { return false }
+  if @terminal is some(terminal) and terminal != leg.terminal { return false }
+  true
+}
+
+pub fn Row.covers(self, journey: Journey) -> Bool {
+  if @days is some(days) and not days.has(journey.day) { return false }
+  @arrival.covers(journey.arrival) and @departure.covers(journey.departure)
+}
