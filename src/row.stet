@@ -30,3 +30,8 @@ pub fn Row.covers(self, journey: Journey) -> Bool {
   if @days is some(days) and not days.has(journey.day) { return false }
   @arrival.covers(journey.arrival) and @departure.covers(journey.departure)
 }
+
+// A standard row has no conditions, so it gives the time where no exception does.
+pub fn Row.is_standard(self) -> Bool {
+  @arrival == Side {} and @departure == Side {} and @days is none
+}

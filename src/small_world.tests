@@ -1,5 +1,8 @@
 // Tables drawn from so few values that their rows often overlap, and a plain model of them.
+import random
 import ./journey { Code, Journey, Leg }
+import ./minimum_times { MinimumTimes }
+import ./precedence { Field, Precedence }
 import ./row { Row, Side, Span }
 
 pub table SmallCode | code: Code {
@@ -43,6 +46,17 @@ pub fn rows_of(drawn: [SmallRow]) -> List<Row> {
   rows
 }
 
+pub data SmallTable { exceptions: List<SmallRow>, standard_minutes: SmallMinutes, seed: u16 }
+
+// The seed shuffles the rows and the order of the fields.
+pub fn SmallTable.times(self) -> MinimumTimes {
+  var rng = random.new(@seed), rows = rows_of(@exceptions), fields = Field.all
+  rows.push(Row { name: "standard", minutes: @standard_minutes })
+  rng.shuffle(edit rows)
+  rng.shuffle(edit fields)
+  MinimumTimes { rows, order: Precedence { fields } }
+}
+
 // Every journey that such a table can tell apart. No row names the code C, or the number 4.
 pub fn all_journeys() -> List<Journey> {
   codes: List<Code> = ["A", "B", "C"]
@@ -77,4 +91,33 @@ pub fn model_covers(row: Row, journey: Journey) -> Bool {
     and model_number_fits(row.arrival.flights, journey.arrival.number)
     and model_number_fits(row.departure.flights, journey.departure.number)
     and model_number_fits(row.days, journey.day)
+}
+
+pub fn model_names(row: Row, field: Field) -> Bool {
+  var blanked = row
+  match field {
+    :arrival_terminal => blanked.arrival.terminal = none
+    :arrival_airline => blanked.arrival.airline = none
+    :arrival_flights => blanked.arrival.flights = none
+    :departure_terminal => blanked.departure.terminal = none
+    :departure_airline => blanked.departure.airline = none
+    :departure_flights => blanked.departure.flights = none
+    :dates => blanked.days = none
+  }
+
+  blanked != row
+}
+
+// The covering rows that are left once each field, in order, has removed those that don't name it.
+pub fn model_finalists(times: MinimumTimes, journey: Journey) -> List<Row> {
+  var left = times.rows.filter(row => model_covers(row, journey))
+  for field in times.order.fields {
+    if left.any(row => model_names(row, field)) { left.retain(row => model_names(row, field)) }
+  }
+
+  left
+}
+
+pub fn model_new_row(times: MinimumTimes, journey: Journey) -> Row {
+  model_finalists(times, journey).sorted_by(row => (-row.minutes, row.name[..]))[0]
 }

@@ -1,0 +1,57 @@
+// The new lookup, in which a row's place in the table doesn't matter.
+import ./journey { Journey }
+import ./precedence { Precedence, equally_specific, refines }
+import ./row { Row }
+
+// The rows are in the order of the airport's file, which only the old lookup cares about.
+pub data MinimumTimes { rows: List<Row>, order: Precedence }
+  where rows.any(row => row.is_standard())
+
+// Whether `a` applies in place of `b` where both cover a journey. Names only choose between rows
+// that give the same time, so that even the row that's shown doesn't depend on the table's order.
+pub fn MinimumTimes.beats(self, a: Row, b: Row) -> Bool {
+  (rank_a, rank_b) = (@order.rank(a), @order.rank(b))
+  if rank_a != rank_b { return rank_a > rank_b }
+  if a.minutes != b.minutes { return a.minutes > b.minutes }
+  a.name < b.name
+}
+
+// Returns the position of the row that applies to the journey.
+pub fn MinimumTimes.find(self, journey: Journey) -> Size {
+  claim result < @rows.size and @rows[result].covers(journey)
+  claim every row in @rows {
+    if row.covers(journey) { not @beats(row, @rows[result]) }
+  }
+
+  var best =
+    @rows.find_where(row => row.covers(journey)) else panic("the standard row covers every journey")
+
+  for at in best + 1..@rows.size {
+    if @rows[at].covers(journey) and @beats(@rows[at], @rows[best]) { best = at }
+  }
+
+  best
+}
+
+pub proof fn the_most_specific_row_applies(times: MinimumTimes, journey: Journey, other: Row) {
+  require times.rows.has(other) and other.covers(journey)
+
+  claim not times.order.prefers(other, times.rows[times.find(journey)])
+
+  // Whatever order is declared, an exception is never buried under a more general row.
+  claim not refines(other, times.rows[times.find(journey)])
+
+  // Nobody is given less time than an equally specific row asks for.
+  claim if equally_specific(other, times.rows[times.find(journey)]) {
+    times.rows[times.find(journey)].minutes >= other.minutes
+  }
+
+  precedence.rank_follows_the_order(times.order, other, times.rows[times.find(journey)])
+}
+
+pub proof fn shuffling_changes_nothing(a: MinimumTimes, b: MinimumTimes, journey: Journey) {
+  require is_permutation(a.rows, b.rows) and a.order == b.order
+
+  claim a.rows[a.find(journey)].minutes == b.rows[b.find(journey)].minutes
+  claim a.rows[a.find(journey)].name == b.rows[b.find(journey)].name
+}
