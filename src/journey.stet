@@ -10,3 +10,11 @@ pub data Leg { airline: Code, number: FlightNumber, terminal: Code }
 
 // `day` is the local date of the arrival.
 pub data Journey { day: time.DayNumber, arrival: Leg, departure: Leg }
+
+pub fn parse_code(text: Str) -> Code? { Code.of(text.upper_ascii()) }
+
+pub fn parse_flight_number(text: Str) -> FlightNumber? {
+  FlightNumber.of(try text.parse_digits(10))
+}
+
+pub fn parse_day(text: Str) -> time.DayNumber? { time.Date.parse(text)?.day_number() }

@@ -6,6 +6,9 @@ pub type Minutes = Int where it >= 0
 // A range of flight numbers or of days, which includes both ends.
 pub data Span { first: Int, last: Int } where first <= last
 
+// From 0000-01-01 to 9999-12-31, which is every day that a journey can have.
+pub const all_days = Span { first: -719_528, last: 2_932_896 }
+
 // What a row asks of one of the two flights. A field that's none covers anything.
 pub data Side { terminal: Code? = none, airline: Code? = none, flights: Span? = none }
 
