@@ -18,3 +18,26 @@ pub fn parse_flight_number(text: Str) -> FlightNumber? {
 }
 
 pub fn parse_day(text: Str) -> time.DayNumber? { time.Date.parse(text)?.day_number() }
+
+// A leg is written as AIRLINE-NUMBER@TERMINAL, since an airline's code may end in a digit.
+pub Leg is Shown {
+  fn text(self) -> Text { "{@airline}-{@number}@{@terminal}" }
+}
+
+pub Leg is FromText {
+  misfit = "must be like BA-117@5"
+
+  fn read(text: Str) -> Leg? {
+    (flight, terminal) = text.cut('@')
+    (airline, number) = flight.cut('-')
+    Leg {
+      airline: try parse_code(airline),
+      number: try parse_flight_number(try number),
+      terminal: try parse_code(try terminal),
+    }
+  }
+}
+
+pub Journey is Shown {
+  fn text(self) -> Text { "{time.Date.from_day_number(@day)} {@arrival} {@departure}" }
+}

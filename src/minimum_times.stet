@@ -33,6 +33,14 @@ pub fn MinimumTimes.find(self, journey: Journey) -> Size {
   best
 }
 
+// Whether the rows are equally specific and give different times.
+pub fn MinimumTimes.disagree(self, a: Row, b: Row) -> Bool {
+  claim result == (equally_specific(a, b) and a.minutes != b.minutes)
+
+  proof precedence.rank_follows_the_order(@order, a, b)
+  a.minutes != b.minutes and @order.rank(a) == @order.rank(b)
+}
+
 pub proof fn the_most_specific_row_applies(times: MinimumTimes, journey: Journey, other: Row) {
   require times.rows.has(other) and other.covers(journey)
 

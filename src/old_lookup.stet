@@ -11,3 +11,8 @@ pub port OldLookup {
   // Returns the position of the first row that matches, or none if no row does.
   OldTable.first_match(self, journey: Journey) readonly -> Size?
 }
+
+// For a table that has a standard row.
+pub fn OldTable.find(self, journey: Journey) -> Size {
+  @first_match(journey) else panic("the standard row matches every journey")
+}
