@@ -22,6 +22,17 @@ pub data Row {
 
 pub fn Span.has(self, value: Int) -> Bool { @first <= value <= @last }
 
+pub fn Span.overlaps(self, other: Span) -> Bool { @first <= other.last and other.first <= @last }
+
+pub fn Span.is_within(self, other: Span) -> Bool { other.first <= @first and @last <= other.last }
+
+// Returns the values that both spans have.
+pub fn Span.common(self, other: Span) -> Span {
+  require @overlaps(other)
+
+  Span { first: max(@first, other.first), last: min(@last, other.last) }
+}
+
 pub fn Side.covers(self, leg: Leg) -> Bool {
   if @flights is some(flights) and not flights.has(leg.number) { return false }
   if @airline is some(airline) and airline != leg.airline { return false }
