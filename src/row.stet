@@ -6,17 +6,22 @@ pub type Minutes = Int where it >= 0
 // A range of flight numbers or of days, which includes both ends.
 pub data Span { first: Int, last: Int } where first <= last
 
+pub const all_flights = Span { first: 1, last: 9999 }
+
 // From 0000-01-01 to 9999-12-31, which is every day that a journey can have.
 pub const all_days = Span { first: -719_528, last: 2_932_896 }
 
+pub type Flights = Span where it.is_within(all_flights)
+pub type Days = Span where it.is_within(all_days)
+
 // What a row asks of one of the two flights. A field that's none covers anything.
-pub data Side { terminal: Code? = none, airline: Code? = none, flights: Span? = none }
+pub data Side { terminal: Code? = none, airline: Code? = none, flights: Flights? = none }
 
 pub data Row {
   name: Text,
   arrival: Side = Side {},
   departure: Side = Side {},
-  days: Span? = none,
+  days: Days? = none,
   minutes: Minutes,
 }
 

@@ -3,7 +3,7 @@ import ./input { Cells, Mistake }
 import ./journey { parse_code, parse_flight_number }
 import ./minimum_times { MinimumTimes }
 import ./precedence { Field, Precedence }
-import ./row { Minutes, Row, Side, Span }
+import ./row { Days, Flights, Minutes, Row, Side, Span }
 
 const columns: [Str] = [
   "name", "arrival_terminal", "arrival_airline", "arrival_flights", "departure_terminal",
@@ -77,7 +77,7 @@ fn read_side(cells: Cells, side: Str) -> Side {
   }
 }
 
-fn read_days(cells: Cells) -> Span? {
+fn read_days(cells: Cells) -> Days? {
   first_day = cells.optional("first_date", "a date like 2027-03-28", journey.parse_day)
   last_day = cells.optional("last_date", "a date like 2027-03-28", journey.parse_day)
   if first_day is none and last_day is none { return none }
@@ -92,7 +92,7 @@ fn parse_name(text: Str) -> Text? {
 
 fn parse_minutes(text: Str) -> Minutes? { Minutes.of(try text.parse_digits(10)) }
 
-fn parse_flights(text: Str) -> Span? {
+fn parse_flights(text: Str) -> Flights? {
   (start, end) = text.cut('-')
   first = try parse_flight_number(start.trim())
   last = try parse_flight_number((end else start).trim())
