@@ -1,4 +1,5 @@
 // mct lookup TABLE ORDER DATE ARRIVAL DEPARTURE
+// mct journeys TABLE ORDER
 import cli
 import io
 import system
@@ -15,6 +16,8 @@ data Options { command: Command }
 type Command =
   // show the old and new times for one journey, such as 2027-03-01 BA-1400@5 BA-117@5
   | lookup(table: cli.File, order: cli.File, date: time.Date, arrival: Leg, departure: Leg)
+  // build an example journey for each exception that the old order concealed
+  | journeys(table: cli.File, order: cli.File)
 
 Options is cli.Cli { command as "COMMAND" }
 
@@ -35,6 +38,7 @@ fn read_times(table: cli.File, order: cli.File) -> MinimumTimes {
 
 fn run(command: Command) -> Text {
   match command {
+    :journeys(table, order) => report.journeys(read_times(table, order))
     :lookup(table, order, date, arrival, departure) => report.lookup(
       read_times(table, order),
       Journey { day: date.day_number(), arrival, departure },

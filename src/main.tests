@@ -40,6 +40,17 @@ test "lookup reports a tie, and gives the longer time" with scenarios {
   })
 }
 
+test "journeys has an example of each concealed exception" with scenarios {
+  with_example(() => {
+    expect run_command("journeys table order") == printed("""
+      Concealed by the old order: 3
+        2027-01-01 BA-1300@5 BA-1@5: old 60 min (within-5), new 45 min (ba-shuttle)
+        2027-06-01 OTHER-1@3 OTHER-1@5: old 90 min (3-to-5), new 120 min (summer-works)
+        2027-09-01 OTHER-1@3 OTHER-1@5: old 90 min (3-to-5), new 105 min (train-closed)
+      """)
+  })
+}
+
 test "a mistake is reported with its file and line" with scenarios {
   with_example(() => {
     journey = "2027-03-01 BA-1@5 BA-2@5"

@@ -16,12 +16,16 @@ pub fn MinimumTimes.beats(self, a: Row, b: Row) -> Bool {
   a.name < b.name
 }
 
+// The row at this position covers the journey, and no row that covers it is better.
+pub spec fn MinimumTimes.applies(self, at: Int, journey: Journey) -> Bool {
+  0 <= at < @rows.size and @rows[at].covers(journey) and every row in @rows {
+    if row.covers(journey) { not @beats(row, @rows[at]) }
+  }
+}
+
 // Returns the position of the row that applies to the journey.
 pub fn MinimumTimes.find(self, journey: Journey) -> Size {
-  claim result < @rows.size and @rows[result].covers(journey)
-  claim every row in @rows {
-    if row.covers(journey) { not @beats(row, @rows[result]) }
-  }
+  claim @applies(result, journey)
 
   var best =
     @rows.find_where(row => row.covers(journey)) else panic("the standard row covers every journey")

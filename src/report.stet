@@ -1,4 +1,5 @@
 // Words the answer to each command.
+import ./concealed
 import ./journey { Journey }
 import ./minimum_times { MinimumTimes }
 import ./old_lookup { OldTable }
@@ -16,4 +17,21 @@ pub fn lookup(times: MinimumTimes, journey: Journey) -> Text {
   }
 
   text
+}
+
+fn section(title: Str, lines: [Text]) -> Text {
+  var text = "{title}: {lines.size}\n"
+  for line in lines { text.add("  {line}\n") }
+  text
+}
+
+// Each example is put through the C code, so the old time that's printed is really its answer.
+pub fn journeys(times: MinimumTimes) -> Text {
+  old_table = OldTable.load(times.rows)
+  examples = concealed.find_all(times).map(example => {
+    old_row = times.rows[old_table.find(example.journey)]
+    "{example.journey}: old {time_of(old_row)}, new {time_of(times.rows[example.new_at])}"
+  })
+
+  section("Concealed by the old order", examples)
 }
