@@ -47,7 +47,18 @@ test "journeys has an example of each concealed exception" with scenarios {
         2027-01-01 BA-1300@5 BA-1@5: old 60 min (within-5), new 45 min (ba-shuttle)
         2027-06-01 OTHER-1@3 OTHER-1@5: old 90 min (3-to-5), new 120 min (summer-works)
         2027-09-01 OTHER-1@3 OTHER-1@5: old 90 min (3-to-5), new 105 min (train-closed)
+      Equally specific rows that disagree: 1
+        120 min (summer-works) over 105 min (train-closed), as on 2027-08-15 OTHER-1@3 OTHER-1@5
       """)
+  })
+}
+
+test "a tie is reported even if a more specific row settles it" with scenarios {
+  with_example(() => {
+    write_file("table", "{example_table}august,3,,,5,,1-9999,2027-08-01,2027-08-31,120\n")
+    expect run_command("journeys table order").stdout.ends_with(
+      "120 min (summer-works) over 105 min (train-closed), but other rows apply wherever they overlap\n"
+    )
   })
 }
 

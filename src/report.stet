@@ -4,6 +4,7 @@ import ./journey { Journey }
 import ./minimum_times { MinimumTimes }
 import ./old_lookup { OldTable }
 import ./row { Row }
+import ./ties
 
 fn time_of(row: Row) -> Text { "{row.minutes} min ({row.name})" }
 
@@ -25,6 +26,21 @@ fn section(title: Str, lines: [Text]) -> Text {
   text
 }
 
+fn tie_section(times: MinimumTimes) -> Text {
+  // Sorting the rows makes this section the same however the table is shuffled.
+  by_name = MinimumTimes { rows: times.rows.sorted_by(row => row.name[..]), order: times.order }
+  lines = ties.find_all(by_name).map(tie => {
+    pair = "{time_of(by_name.rows[tie.longer_at])} over {time_of(by_name.rows[tie.shorter_at])}"
+    if tie.example is some(journey) {
+      "{pair}, as on {journey}"
+    } else {
+      "{pair}, but other rows apply wherever they overlap"
+    }
+  })
+
+  section("Equally specific rows that disagree", lines)
+}
+
 // Each example is put through the C code, so the old time that's printed is really its answer.
 pub fn journeys(times: MinimumTimes) -> Text {
   old_table = OldTable.load(times.rows)
@@ -33,5 +49,5 @@ pub fn journeys(times: MinimumTimes) -> Text {
     "{example.journey}: old {time_of(old_row)}, new {time_of(times.rows[example.new_at])}"
   })
 
-  section("Concealed by the old order", examples)
+  section("Concealed by the old order", examples) + tie_section(times)
 }

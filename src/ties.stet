@@ -1,0 +1,73 @@
+// Finds the equally specific rows that disagree about some journey.
+import ./journey { Code, Journey }
+import ./minimum_times { MinimumTimes }
+import ./overlap { mentions, rows_overlap }
+import ./precedence { equally_specific }
+import ./row { Row }
+
+// `example` is a journey that both rows cover, and that gets the longer time. There's none if
+// other rows apply to all such journeys.
+pub data Tie { longer_at: Size, shorter_at: Size, example: Journey? }
+
+spec fn are_tied(rows: [Row], longer_at: Int, shorter_at: Int) -> Bool {
+  0 <= longer_at < rows.size
+    and 0 <= shorter_at < rows.size
+    and equally_specific(rows[longer_at], rows[shorter_at])
+    and rows[longer_at].minutes > rows[shorter_at].minutes
+    and rows_overlap(rows[longer_at], rows[shorter_at])
+}
+
+spec fn lists(ties: [Tie], longer_at: Int, shorter_at: Int) -> Bool {
+  any tie in ties { tie.longer_at == longer_at and tie.shorter_at == shorter_at }
+}
+
+pub fn find_all(times: MinimumTimes) -> List<Tie> {
+  claim every tie in result { are_tied(times.rows, tie.longer_at, tie.shorter_at) }
+  claim every longer_at: Int, shorter_at: Int {
+    if are_tied(times.rows, longer_at, shorter_at) { lists(result, longer_at, shorter_at) }
+  }
+
+  spare = overlap.spare_code(times.rows)
+  var ties = List<Tie>()
+  for longer_at in 0..times.rows.size {
+    invariant every tie in ties { are_tied(times.rows, tie.longer_at, tie.shorter_at) }
+    invariant every done: Int, shorter_at: Int {
+      if done < longer_at and are_tied(times.rows, done, shorter_at) {
+        lists(ties, done, shorter_at)
+      }
+    }
+
+    ties.append(find_for(times, longer_at, spare))
+  }
+
+  ties
+}
+
+fn find_for(times: MinimumTimes, longer_at: Size, spare: Code) -> List<Tie> {
+  proved require longer_at < times.rows.size
+    and every row in times.rows { not mentions(row, spare) }
+
+  claim every tie in result { are_tied(times.rows, tie.longer_at, tie.shorter_at) }
+  claim every shorter_at: Int {
+    if are_tied(times.rows, longer_at, shorter_at) { lists(result, longer_at, shorter_at) }
+  }
+
+  longer = times.rows[longer_at]
+  nearby = overlap.neighbors(times.rows, longer)
+  rivals = nearby.map(at => times.rows[at]).filter(row => times.beats(row, longer))
+  var ties = List<Tie>()
+  for done, shorter_at in nearby {
+    invariant every tie in ties { are_tied(times.rows, tie.longer_at, tie.shorter_at) }
+    invariant every at in nearby[..done] {
+      if are_tied(times.rows, longer_at, at) { lists(ties, longer_at, at) }
+    }
+
+    shorter = times.rows[shorter_at]
+    if longer.minutes > shorter.minutes and times.disagree(longer, shorter) {
+      example = overlap.journey_in_both(longer, shorter, rivals, spare)
+      ties.push(Tie { longer_at, shorter_at, example })
+    }
+  }
+
+  ties
+}
