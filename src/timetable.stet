@@ -1,0 +1,57 @@
+// The flights that arrive at the airport and leave it.
+import zone
+import ./input { Cells }
+import ./journey { Leg, parse_code, parse_flight_number }
+
+// Minutes since 1970 in UTC, so that a gap is right even on a night when the clocks change.
+pub type Instant = Int where -(1 << 34) <= it <= 1 << 34
+
+pub data Flight { leg: Leg, local: zone.LocalTime, at: Instant }
+
+pub type InTimeOrder = List<Flight> where every i in 1..it.size { it[i - 1].at <= it[i].at }
+
+pub data Timetable { arrivals: InTimeOrder, departures: InTimeOrder }
+
+type Direction = arrival | departure
+
+const columns: [Str] = ["direction", "airline", "flight", "terminal", "time"]
+
+pub fn parse(text: Str) -> Timetable {
+  var arrivals = List<Flight>(), departures = List<Flight>()
+  input.read_csv(text, columns, allows_other_columns: true, cells => {
+    match cells.required(
+      "direction",
+      "arrival or departure",
+      cell => Direction.from_name(cell.lower_ascii()),
+    ) {
+      :arrival => arrivals.push(read_flight(cells))
+      :departure => departures.push(read_flight(cells))
+    }
+  })
+
+  arrivals.sort_by_int(flight => flight.at)
+  departures.sort_by_int(flight => flight.at)
+  Timetable { arrivals, departures }
+}
+
+fn read_flight(cells: Cells) -> Flight {
+  leg = Leg {
+    airline: cells.required("airline", "letters and digits", parse_code),
+    number: cells.required("flight", "a number from 1 to 9999", parse_flight_number),
+    terminal: cells.required("terminal", "letters and digits", parse_code),
+  }
+
+  (local, at) = cells.required(
+    "time",
+    "a whole minute with its offset, like 2027-06-01T08:30+01:00",
+    parse_time,
+  )
+  Flight { leg, local, at }
+}
+
+fn parse_time(text: Str) -> (zone.LocalTime, Instant)? {
+  parsed = try zone.parse_iso8601(text)
+  micros = (try parsed.moment()).micros()
+  if micros % 1m.micros() != 0 or parsed.extra_nanos != 0 { return none }
+  (parsed.local_time(), micros / 1m.micros())
+}

@@ -1,0 +1,47 @@
+import ./input { Mistake }
+
+fn read_lines(lines: Str) -> Timetable { parse("direction,airline,flight,terminal,time\n{lines}") }
+
+test "flights are split by direction and put in time order" {
+  timetable = read_lines("""
+    departure,BA,3,5,2027-06-01T09:00+01:00
+    Arrival,aa,100,3,2027-06-01 07:00:00+01:00
+    departure,BA,2,5,2027-06-01T08:30+01:00
+    """)
+  expect timetable.arrivals.map(flight => "{flight.leg}") == ["AA-100@3"]
+  expect timetable.departures.map(flight => "{flight.leg}") == ["BA-2@5", "BA-3@5"]
+}
+
+test "a flight keeps its local date, and its instant allows for the offset" {
+  flight = read_lines("arrival,BA,1,5,1970-01-01T00:30+01:00").arrivals[0]
+  expect "{flight.local.date}" == "1970-01-01" and flight.at == -30
+}
+
+test "a time has to be in the years 0 to 9999, in UTC" {
+  timetable = read_lines("arrival,BA,1,5,0000-01-01T00:00Z\ndeparture,BA,1,5,9999-12-31T23:59Z")
+  expect timetable.arrivals[0].at < 0 < timetable.departures[0].at
+  beyond = each("0000-01-01T00:00+14:00", "9999-12-31T23:59-12:00")
+  expect read_lines("arrival,BA,1,5,{beyond}") fails Mistake { line: 2, .. }
+}
+
+test "other columns are ignored" {
+  expect parse(
+    "gate,time,terminal,flight,airline,direction\nA1,2027-06-01T09:00Z,5,1,BA,arrival"
+  ).arrivals.size == 1
+}
+
+test "a time needs an offset and a whole minute" {
+  written = each(
+    "2027-06-01T08:30",
+    "2027-06-01",
+    "2027-06-01T08:30:30Z",
+    "2027-06-01T08:30:00.0000001Z",
+    "08:30",
+  )
+  expect read_lines("arrival,BA,1,5,{written}") fails Mistake { line: 2, .. }
+}
+
+test "a flight needs all of its cells" {
+  start = each("transit,BA,1,5", "arrival,,1,5", "arrival,BA,0,5", "arrival,BA,1,")
+  expect read_lines("{start},2027-06-01T08:30Z") fails Mistake { line: 2, .. }
+}
