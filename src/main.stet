@@ -1,5 +1,6 @@
 // mct lookup TABLE ORDER DATE ARRIVAL DEPARTURE
 // mct journeys TABLE ORDER
+// mct compare TABLE ORDER TIMETABLE
 import cli
 import io
 import system
@@ -9,6 +10,7 @@ import ./journey { Journey, Leg }
 import ./minimum_times { MinimumTimes }
 import ./report
 import ./table_file
+import ./timetable
 
 // Sets an airport's old first-match lookup of minimum connection times beside declared precedence.
 data Options { command: Command }
@@ -18,6 +20,8 @@ type Command =
   | lookup(table: cli.File, order: cli.File, date: time.Date, arrival: Leg, departure: Leg)
   // build an example journey for each exception that the old order concealed
   | journeys(table: cli.File, order: cli.File)
+  // list the timetable's connections that become possible or too tight
+  | compare(table: cli.File, order: cli.File, timetable: cli.File)
 
 Options is cli.Cli { command as "COMMAND" }
 
@@ -38,11 +42,13 @@ fn read_times(table: cli.File, order: cli.File) -> MinimumTimes {
 
 fn run(command: Command) -> Text {
   match command {
+    :lookup(table, order, date, arrival, departure) => {
+      journey = Journey { day: date.day_number(), arrival, departure }
+      report.lookup(read_times(table, order), journey)
+    }
     :journeys(table, order) => report.journeys(read_times(table, order))
-    :lookup(table, order, date, arrival, departure) => report.lookup(
-      read_times(table, order),
-      Journey { day: date.day_number(), arrival, departure },
-    )
+    :compare(table, order, flights) =>
+      report.comparison(read_times(table, order), read_file(flights, text => timetable.parse(text)))
   }
 }
 

@@ -3,12 +3,13 @@ import server/scenarios { CommandResult, run_command, start_command, write_file 
 
 const example_table: Str = embed "../example/table.csv"
 const example_order: Str = embed "../example/order.txt"
+const example_timetable: Str = embed "../example/timetable.csv"
 
 fn with_example(scene: fn()) {
   scenarios.run(
     main,
     autostart: false,
-    files: [("table", example_table), ("order", example_order)],
+    files: [("table", example_table), ("order", example_order), ("timetable", example_timetable)],
     scene,
   )
 }
@@ -59,6 +60,44 @@ test "a tie is reported even if a more specific row settles it" with scenarios {
     expect run_command("journeys table order").stdout.ends_with(
       "120 min (summer-works) over 105 min (train-closed), but other rows apply wherever they overlap\n"
     )
+  })
+}
+
+test "compare lists what changes, and allows exactly the required time" with scenarios {
+  with_example(() => {
+    expect run_command("compare table order timetable") == printed("""
+      Now possible: 1
+        2027-08-20 BA-1403@5 BA-117@5, 08:00 to 08:45 (45 min): old 60 min (within-5), new 45 min (ba-shuttle)
+      Now too tight: 1
+        2027-08-20 AA-100@3 BA-175@5, 07:30 to 09:00 (90 min): old 90 min (3-to-5), new 120 min (summer-works)
+      Equally specific rows that disagree: 1
+        120 min (summer-works) over 105 min (train-closed), as on 2027-08-15 OTHER-1@3 OTHER-1@5
+      """)
+  })
+}
+
+fn compared(flights: Str) -> Text {
+  write_file("timetable", "direction,airline,flight,terminal,time\n{flights}")
+  run_command("compare table order timetable").stdout
+}
+
+test "an overnight connection has the date of its arrival" with scenarios {
+  with_example(() => {
+    flights = "arrival,AA,1,3,2027-09-15T23:30+01:00\ndeparture,BA,2,5,2027-09-16T01:10+01:00"
+    expect compared(flights).contains("23:30 to 01:10 (100 min): old 90 min (3-to-5), new 105 min")
+  })
+}
+
+test "a gap is real minutes on the night that the clocks change" with scenarios {
+  with_example(() => {
+    flights = "arrival,BA,1400,5,2027-10-31T01:30+01:00\ndeparture,BA,2,5,2027-10-31T01:20+00:00"
+    expect compared(flights).contains("01:30 to 01:20 (50 min): old 60 min (within-5), new 45 min")
+  })
+}
+
+test "an empty timetable has no changes" with scenarios {
+  with_example(() => {
+    expect compared("").starts_with("Now possible: 0\nNow too tight: 0\n")
   })
 }
 

@@ -1,5 +1,5 @@
 // The new lookup, in which a row's place in the table doesn't matter.
-import ./journey { Journey }
+import ./journey { Journey, Leg }
 import ./precedence { Precedence, equally_specific, refines }
 import ./row { Row }
 
@@ -37,6 +37,17 @@ pub fn MinimumTimes.find(self, journey: Journey) -> Size {
   best
 }
 
+// Keeps just the rows that can apply after this arrival, so that its connections are quick to look
+// up.
+pub fn MinimumTimes.for_arrival(self, day: Int, arrival: Leg) -> MinimumTimes {
+  claim result.order == @order and every row in result.rows { @rows.has(row) }
+  claim every row in @rows {
+    if row.covers_arrival(day, arrival) { result.rows.has(row) }
+  }
+
+  MinimumTimes { rows: @rows.filter(row => row.covers_arrival(day, arrival)), order: @order }
+}
+
 // Whether the rows are equally specific and give different times.
 pub fn MinimumTimes.disagree(self, a: Row, b: Row) -> Bool {
   claim result == (equally_specific(a, b) and a.minutes != b.minutes)
@@ -66,4 +77,11 @@ pub proof fn shuffling_changes_nothing(a: MinimumTimes, b: MinimumTimes, journey
 
   claim a.rows[a.find(journey)].minutes == b.rows[b.find(journey)].minutes
   claim a.rows[a.find(journey)].name == b.rows[b.find(journey)].name
+}
+
+pub proof fn for_arrival_changes_nothing(times: MinimumTimes, few: MinimumTimes, journey: Journey) {
+  require few == times.for_arrival(journey.day, journey.arrival)
+
+  claim few.rows[few.find(journey)].minutes == times.rows[times.find(journey)].minutes
+  claim few.rows[few.find(journey)].name == times.rows[times.find(journey)].name
 }

@@ -1,10 +1,12 @@
 // Words the answer to each command.
+import ./compare { Change }
 import ./concealed
 import ./journey { Journey }
 import ./minimum_times { MinimumTimes }
 import ./old_lookup { OldTable }
 import ./row { Row }
 import ./ties
+import ./timetable { Flight, Timetable }
 
 fn time_of(row: Row) -> Text { "{row.minutes} min ({row.name})" }
 
@@ -50,4 +52,24 @@ pub fn journeys(times: MinimumTimes) -> Text {
   })
 
   section("Concealed by the old order", examples) + tie_section(times)
+}
+
+fn clock(flight: Flight) -> Text {
+  "{flight.local.time.hour.zero_pad(2)}:{flight.local.time.minute.zero_pad(2)}"
+}
+
+fn describe(change: Change) -> Text {
+  journey = compare.journey_of(change.arrival, change.departure)
+  stay = "{clock(change.arrival)} to {clock(change.departure)} ({change.gap} min)"
+  "{journey}, {stay}: old {time_of(change.old_row)}, new {time_of(change.new_row)}"
+}
+
+pub fn comparison(times: MinimumTimes, timetable: Timetable) -> Text {
+  var possible = List<Text>(), too_tight = List<Text>()
+  compare.each_change(times, timetable, change => match change.effect {
+    :now_possible => possible.push(describe(change))
+    :now_too_tight => too_tight.push(describe(change))
+  })
+
+  section("Now possible", possible) + section("Now too tight", too_tight) + tie_section(times)
 }

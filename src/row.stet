@@ -45,9 +45,13 @@ pub fn Side.covers(self, leg: Leg) -> Bool {
   true
 }
 
+pub fn Row.covers_arrival(self, day: Int, arrival: Leg) -> Bool {
+  if @days is some(days) and not days.has(day) { return false }
+  @arrival.covers(arrival)
+}
+
 pub fn Row.covers(self, journey: Journey) -> Bool {
-  if @days is some(days) and not days.has(journey.day) { return false }
-  @arrival.covers(journey.arrival) and @departure.covers(journey.departure)
+  @covers_arrival(journey.day, journey.arrival) and @departure.covers(journey.departure)
 }
 
 // A standard row has no conditions, so it gives the time where no exception does.
