@@ -129,3 +129,25 @@ test "a reader that goes away ends the tool with 141" with scenarios {
     expect process.wait_for_exit(1m) == 141
   })
 }
+
+// Changes one byte of one of the example's files, or truncates the file there.
+test "damaged input is answered or refused, and never crashes" (position: u16, new_byte: u8?)
+    with scenarios {
+  (name, text) =
+    each(("table", example_table), ("order", example_order), ("timetable", example_timetable))
+  var damaged = copy text.bytes
+  at = Int(position) % damaged.size
+  if new_byte is some(byte) { damaged[at] = byte } else { damaged.truncate(at) }
+  with_example(() => {
+    write_file(name, damaged)
+    for command in ["journeys table order", "compare table order timetable"] {
+      result = run_command(command)
+      if result.exit_code == 0 {
+        expect result.stdout.contains("Equally specific rows") and result.stderr == ""
+      } else {
+        expect result.exit_code == 2 and result.stdout == ""
+        expect result.stderr.starts_with("mct: {name}:")
+      }
+    }
+  })
+}

@@ -1,0 +1,117 @@
+#!/usr/bin/env python3
+"""Runs the built program on a hub's worth of data, and checks it with a separate implementation."""
+import os
+import random
+import re
+import subprocess
+
+ORDER = ["departure_flights", "arrival_flights", "departure_airline", "arrival_airline",
+         "departure_terminal", "arrival_terminal", "dates"]
+COLUMNS = [field for field in ORDER if field != "dates"] + ["first_date", "last_date", "name", "minutes"]
+AIRLINES = [a + b for a in "ABCDEFGH" for b in "ABCDE"]
+DAY = "2027-06-15"
+rng = random.Random(1)
+
+
+def make_row(number):
+    row = {"name": f"row{number}", "minutes": rng.randrange(30, 181, 5)}
+    for side in ("arrival", "departure"):
+        if rng.random() < 0.7:
+            row[f"{side}_terminal"] = rng.choice("2345")
+        if number >= 20 and rng.random() < 0.9:
+            row[f"{side}_airline"] = rng.choice(AIRLINES)
+            if rng.random() < 0.6:
+                first = rng.randint(1, 9000)
+                row[f"{side}_flights"] = (first, first + rng.randint(0, 900))
+    if rng.random() < 0.3:
+        row["dates"] = tuple(sorted(f"2027-{rng.randint(1, 12):02}-15" for _ in range(2)))
+    return row
+
+
+def make_flight():
+    return (rng.choice(AIRLINES), rng.randint(1, 9999), rng.choice("2345"), rng.randint(300, 1400))
+
+
+def clock(flight):
+    return f"{flight[3] // 60:02}:{flight[3] % 60:02}"
+
+
+def leg(flight):
+    return f"{flight[0]}-{flight[1]}@{flight[2]}"
+
+
+def write_table(path, rows):
+    with open(path, "w") as file:
+        print(",".join(COLUMNS), file=file)
+        for row in rows:
+            cells = {**row, **dict(zip(("first_date", "last_date"), row.get("dates", ())))}
+            cells = [cells.get(column, "") for column in COLUMNS]
+            print(",".join("%d-%d" % c if isinstance(c, tuple) else str(c) for c in cells), file=file)
+
+
+def covering(rows, day, side, flight):
+    airline, number, terminal = flight[:3]
+    return [row for row in rows
+            if row.get(f"{side}_airline", airline) == airline
+            and row.get(f"{side}_terminal", terminal) == terminal
+            and (span := row.get(f"{side}_flights", (1, 9999)))[0] <= number <= span[1]
+            and (dates := row.get("dates", (day, day)))[0] <= day <= dates[1]]
+
+
+def old_and_new(matches):
+    new = min(matches, key=lambda row: ([field not in row for field in ORDER], -row["minutes"], row["name"]))
+    return matches[0], new
+
+
+def times(old, new):
+    return f"old {old['minutes']} min ({old['name']}), new {new['minutes']} min ({new['name']})"
+
+
+def run(*arguments):
+    """Returns the lines of each section."""
+    output = subprocess.run([os.environ["PROGRAM"], *arguments], check=True, stdout=subprocess.PIPE, text=True)
+    return [[line.strip() for line in section.splitlines()[1:]]
+            for section in re.split(r"\n(?=\S)", output.stdout)]
+
+
+rows = [make_row(number) for number in range(2000)]
+rng.shuffle(rows)
+rows.append({"name": "standard", "minutes": 90})
+arrivals, departures = ([make_flight() for _ in range(650)] for _ in range(2))
+write_table("table.csv", rows)
+write_table("reversed.csv", rows[::-1])
+with open("order.txt", "w") as file:
+    print("\n".join(ORDER), file=file)
+with open("timetable.csv", "w") as file:
+    print("direction,airline,flight,terminal,time", file=file)
+    for direction, flights in (("arrival", arrivals), ("departure", departures)):
+        for flight in flights:
+            print(direction, *flight[:3], f"{DAY}T{clock(flight)}+01:00", sep=",", file=file)
+
+examples, ties = run("journeys", "table.csv", "order.txt")
+assert len(examples) > 1000 and ties
+assert ties == run("journeys", "reversed.csv", "order.txt")[1]
+for example in examples:
+    day, *parts, answer = re.fullmatch(r"(\S+) (\w+)-(\d+)@(\w+) (\w+)-(\d+)@(\w+): (.*)", example).groups()
+    matches = covering(rows, day, "arrival", (parts[0], int(parts[1]), parts[2]))
+    matches = covering(matches, day, "departure", (parts[3], int(parts[4]), parts[5]))
+    assert answer == times(*old_and_new(matches)), example
+
+shown = {example.split(": ")[1] for example in examples}
+possible, too_tight = [], []
+for arrival in arrivals:
+    relevant = covering(rows, DAY, "arrival", arrival)
+    for departure in departures:
+        gap = departure[3] - arrival[3]
+        if not 0 <= gap <= 180:  # No row asks for more.
+            continue
+        old, new = old_and_new(covering(relevant, DAY, "departure", departure))
+        assert old["minutes"] == new["minutes"] or times(old, new) in shown
+        if (gap >= old["minutes"]) != (gap >= new["minutes"]):
+            (possible if gap >= new["minutes"] else too_tight).append(
+                f"{DAY} {leg(arrival)} {leg(departure)}, {clock(arrival)} to {clock(departure)} "
+                f"({gap} min): {times(old, new)}")
+
+found = run("compare", "table.csv", "order.txt", "timetable.csv")
+assert possible and too_tight
+assert [sorted(found[0]), sorted(found[1]), found[2]] == [sorted(possible), sorted(too_tight), ties]
