@@ -5,6 +5,7 @@ SPEC.md leaves these open. Each has the answer that the program gives today.
 - **Is a narrower range more specific?** No. A row names a field or it doesn't, so flights 100-109 and flights 100-199 are equally specific. If they disagree, that's reported and the longer time applies.
 - **Which date does an overnight connection have?** The local date of its arrival.
 - **Can a row that names many fields beat one that names a more important field?** No. The first field in the order that only one of them names decides.
+- **Which pairs of flights are connections?** Every arrival with every departure at or after it. The timetable has no routes or aircraft, so a flight back to where the passenger came from counts too.
 
 ## Rules that must always hold
 1. My connection gets the time of the most specific row that covers it, by the declared order. An exception is never buried under a more general row.
@@ -14,3 +15,16 @@ SPEC.md leaves these open. Each has the answer that the program gives today.
 5. Every exception whose time the old order concealed gets an example journey, and the example really shows it.
 6. The comparison lists every connection that becomes possible or too tight, and no other.
 7. The old answer is the C lookup's: the first row that matches.
+
+## Other rules
+- If equally specific rows give the same time, that isn't reported, and the one whose name sorts first is shown.
+- A buried exception with the same time as the row that buried it gets no example, since nothing changes.
+- `journeys` and `compare` report every tie in the table, even one that other rows settle or that no flight meets. `lookup` reports just the rows that tie with the one that applies.
+- A row names its flights or dates if it fills in the cell, even with 1-9999. Giving just one of the two dates counts as naming the dates.
+- An example uses the lowest flight numbers of the free range that was found, on its day nearest to 2027-01-01. Its flights needn't be in any timetable. If the table uses the code OTHER, the stand-in is OTHER2, and so on.
+- Terminals and airlines are ASCII letters and digits, in either case. Apart from that they have to be spelled alike in both files, so T5 isn't 5.
+- Flight numbers are from 1 to 9999, with no letter after them. Times are whole minutes, in the years 0 to 9999.
+- A CSV file's columns may be in any order. An unknown one is refused in the table, where it could be a condition, and ignored in the timetable. Spaces around a cell and rows of empty cells are ignored.
+- In the order's file, blank lines and anything after a # are ignored.
+- The first mistake in a file stops the command, and nothing is printed but the message.
+- Concealed exceptions are listed in the table's order, ties by name, and connections by the time of arrival and then of departure. A flight that's in the timetable twice has its connections listed twice.
