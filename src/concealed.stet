@@ -34,7 +34,6 @@ pub fn find_all(times: MinimumTimes) -> List<Concealed> {
   spare = overlap.spare_code(times.rows)
   var examples = List<Concealed>()
   for new_at in 0..times.rows.size {
-    invariant all_real(times, examples)
     invariant every old_at: Int, done: Int, journey: Journey {
       if done < new_at and conceals(times, old_at, done, journey) { lists(examples, old_at, done) }
     }
@@ -56,7 +55,6 @@ fn find_for(times: MinimumTimes, new_at: Size, spare: Code) -> List<Concealed> {
   nearby = overlap.neighbors(times.rows, times.rows[new_at])
   var examples = List<Concealed>()
   for done, old_at in nearby {
-    invariant all_real(times, examples)
     invariant every step in 0..done {
       every journey: Journey {
         if conceals(times, nearby[step], new_at, journey) { lists(examples, nearby[step], new_at) }

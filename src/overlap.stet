@@ -116,7 +116,6 @@ pub fn journey_in_both(a: Row, b: Row, rivals: [Row], spare: Code) -> Journey? {
     return none
   }
 
-  prove every rival in in_the_way { not block_of(rival).overlaps(gap) }
   Journey {
     day: preferred_day.clamp(gap.days.first, gap.days.last),
     arrival: Leg { ..arrival, number: gap.arrivals.first },

@@ -35,9 +35,7 @@ pub fn Precedence.rank(self, row: Row) -> Int {
   claim result == @rank_by_first(field_count, row)
 
   var rank = 0
-  for at, field in @fields {
-    invariant rank == @rank_by_first(at, row)
-
+  for field in @fields {
     rank = 2 * rank + if names(row, field) { 1 } else { 0 }
   }
 

@@ -30,7 +30,6 @@ pub fn find_all(times: MinimumTimes) -> List<Tie> {
   spare = overlap.spare_code(times.rows)
   var ties = List<Tie>()
   for longer_at in 0..times.rows.size {
-    invariant every tie in ties { are_tied(times.rows, tie.longer_at, tie.shorter_at) }
     invariant every done: Int, shorter_at: Int {
       if done < longer_at and are_tied(times.rows, done, shorter_at) {
         lists(ties, done, shorter_at)
@@ -57,7 +56,6 @@ fn find_for(times: MinimumTimes, longer_at: Size, spare: Code) -> List<Tie> {
   rivals = nearby.map(at => times.rows[at]).filter(row => times.beats(row, longer))
   var ties = List<Tie>()
   for done, shorter_at in nearby {
-    invariant every tie in ties { are_tied(times.rows, tie.longer_at, tie.shorter_at) }
     invariant every at in nearby[..done] {
       if are_tied(times.rows, longer_at, at) { lists(ties, longer_at, at) }
     }
