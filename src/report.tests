@@ -1,9 +1,60 @@
 import random
-import ./small_world { SmallTable }
+import ./journey { Leg }
+import ./precedence { Field, Precedence }
+import ./row { Side }
+import ./small_world { SmallTable, all_journeys, model_covers, model_finalists, model_new_row }
 
 test "shuffling the table doesn't change how its ties are reported" (drawn: SmallTable, seed: u16) {
   times = drawn.times()
   var rows = copy times.rows, rng = random.new(seed)
   rng.shuffle(edit rows)
   expect tie_section(MinimumTimes { rows, order: times.order }) == tie_section(times)
+}
+
+fn onto(airline: Str, name: Str, minutes: Size) -> Row {
+  Row { name, departure: Side { airline }, minutes }
+}
+
+test "lookup has a line for each row that ties, in order of name" {
+  var rows: List<Row> = [
+    onto("BA", "c", 40),
+    onto("BA", "a", 30),
+    onto("BA", "longest", 50),
+    onto("BA", "same-time", 50),
+    onto("AA", "other-departure", 20),
+    onto("BA", "b", 40),
+  ]
+  if each(false, true) { rows.reverse() }
+  rows.insert(0, Row { name: "standard", minutes: 60 })
+  leg = Leg { airline: "BA", number: 1, terminal: "5" }
+  times = MinimumTimes { rows, order: Precedence { fields: Field.all } }
+  expect lookup(times, Journey { day: 0, arrival: leg, departure: leg }).lines() == [
+    "old: 60 min (standard)",
+    "new: 50 min (longest)",
+    "tie: 30 min (a) is equally specific, but the longer time applies",
+    "tie: 40 min (b) is equally specific, but the longer time applies",
+    "tie: 40 min (c) is equally specific, but the longer time applies",
+  ]
+}
+
+fn model_time(row: Row) -> Text { "{row.minutes} min ({row.name})" }
+
+fn model_lookup(times: MinimumTimes, journey: Journey) -> Text {
+  old_row = times.rows.filter(row => model_covers(row, journey))[0]
+  new_row = model_new_row(times, journey)
+  var text = "old: {model_time(old_row)}\nnew: {model_time(new_row)}\n"
+  for row in model_finalists(times, journey).sorted_by(row => row.name[..]) {
+    if row.minutes == new_row.minutes { continue }
+    text.add("tie: {model_time(row)} is equally specific, but the longer time applies\n")
+  }
+
+  text
+}
+
+test "lookup prints what the model does" (drawn: SmallTable, is_crowded: Bool, pick: u16) {
+  times = if is_crowded { drawn.full_of_ties() } else { drawn.times() }
+  journeys = all_journeys()
+  for at in Int(pick) % 211..journeys.size by 211 {
+    expect lookup(times, journeys[at]) == model_lookup(times, journeys[at])
+  }
 }

@@ -57,6 +57,29 @@ pub fn SmallTable.times(self) -> MinimumTimes {
   MinimumTimes { rows, order: Precedence { fields } }
 }
 
+// Two drawn rows seldom name the same fields. Here they all name the arrival's flights and the
+// departure's, and nothing else, so they tie wherever they overlap.
+pub fn SmallTable.full_of_ties(self) -> MinimumTimes {
+  exceptions = @exceptions.map(row => {
+    SmallRow {
+      ..row,
+      arrival: row.arrival.only_flights(),
+      departure: row.departure.only_flights(),
+      days: none,
+    }
+  })
+
+  SmallTable { ..self, exceptions }.times()
+}
+
+fn SmallSide.only_flights(self) -> SmallSide {
+  SmallSide {
+    terminal: none,
+    airline: none,
+    flights: @flights else SmallSpan { one_end: 1, other_end: 3 },
+  }
+}
+
 // Every journey that such a table can tell apart. No row names the code C, or the number 4.
 pub fn all_journeys() -> List<Journey> {
   codes: List<Code> = ["A", "B", "C"]

@@ -21,6 +21,23 @@ spec fn lists(ties: [Tie], longer_at: Int, shorter_at: Int) -> Bool {
   any tie in ties { tie.longer_at == longer_at and tie.shorter_at == shorter_at }
 }
 
+// Returns the rows that tie with the one that applies to this journey, in order of name.
+pub fn find_on(times: MinimumTimes, journey: Journey) -> List<Row> {
+  spec applied = times.rows[times.find(journey)]
+  claim is_permutation(result, times.rows.filter(row => {
+    row.covers(journey) and equally_specific(row, applied) and row.minutes != applied.minutes
+  }))
+
+  claim every at in 1..result.size { result[at - 1].name <= result[at].name }
+
+  // Nobody is told that the longer time applies when it doesn't.
+  claim every row in result { row.minutes < applied.minutes }
+
+  new_row = times.rows[times.find(journey)]
+  tied = times.rows.filter(row => row.covers(journey) and times.disagree(row, new_row))
+  tied.sorted_by(row => row.name[..])
+}
+
 pub fn find_all(times: MinimumTimes) -> List<Tie> {
   claim every tie in result { are_tied(times.rows, tie.longer_at, tie.shorter_at) }
   claim every longer_at: Int, shorter_at: Int {
