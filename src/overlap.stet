@@ -20,10 +20,34 @@ fn block_of(row: Row) -> Block {
   }
 }
 
-// Whether some journey is covered by both rows.
+pub spec fn share_a_journey(a: Row, b: Row) -> Bool {
+  any journey: Journey { a.covers(journey) and b.covers(journey) }
+}
+
+// A journey that both rows cover, if there's any.
+spec fn first_shared(a: Row, b: Row) -> Journey {
+  (left, right) = (block_of(a), block_of(b))
+  Journey {
+    day: max(left.days.first, right.days.first),
+    arrival: Leg {
+      ..leg_for(a.arrival, b.arrival, "OTHER"),
+      number: max(left.arrivals.first, right.arrivals.first),
+    },
+    departure: Leg {
+      ..leg_for(a.departure, b.departure, "OTHER"),
+      number: max(left.departures.first, right.departures.first),
+    },
+  }
+}
+
 pub fn rows_overlap(a: Row, b: Row) -> Bool {
-  claim every journey: Journey {
-    if a.covers(journey) and b.covers(journey) { result }
+  claim result == share_a_journey(a, b)
+
+  spec witness = first_shared(a, b)
+  prove if sides_overlap(a.arrival, b.arrival)
+      and sides_overlap(a.departure, b.departure)
+      and block_of(a).overlaps(block_of(b)) {
+    a.covers(witness) and b.covers(witness)
   }
 
   sides_overlap(a.arrival, b.arrival)

@@ -1,7 +1,7 @@
 // Finds the equally specific rows that disagree about some journey.
 import ./journey { Code, Journey }
 import ./minimum_times { MinimumTimes }
-import ./overlap { mentions, rows_overlap }
+import ./overlap { mentions, share_a_journey }
 import ./precedence { equally_specific }
 import ./row { Row }
 
@@ -14,7 +14,23 @@ spec fn are_tied(rows: [Row], longer_at: Int, shorter_at: Int) -> Bool {
     and 0 <= shorter_at < rows.size
     and equally_specific(rows[longer_at], rows[shorter_at])
     and rows[longer_at].minutes > rows[shorter_at].minutes
-    and rows_overlap(rows[longer_at], rows[shorter_at])
+    and share_a_journey(rows[longer_at], rows[shorter_at])
+}
+
+// Both rows cover the journey, and the longer one applies to it.
+spec fn shows(times: MinimumTimes, longer_at: Int, shorter_at: Int, journey: Journey) -> Bool {
+  0 <= shorter_at < times.rows.size
+    and times.rows[shorter_at].covers(journey)
+    and times.applies(longer_at, journey)
+}
+
+spec fn is_real(times: MinimumTimes, tie: Tie) -> Bool {
+  are_tied(times.rows, tie.longer_at, tie.shorter_at)
+    and if tie.example is some(journey) {
+      shows(times, tie.longer_at, tie.shorter_at, journey)
+    } else {
+      every journey: Journey { not shows(times, tie.longer_at, tie.shorter_at, journey) }
+    }
 }
 
 spec fn lists(ties: [Tie], longer_at: Int, shorter_at: Int) -> Bool {
@@ -39,7 +55,7 @@ pub fn find_on(times: MinimumTimes, journey: Journey) -> List<Row> {
 }
 
 pub fn find_all(times: MinimumTimes) -> List<Tie> {
-  claim every tie in result { are_tied(times.rows, tie.longer_at, tie.shorter_at) }
+  claim every tie in result { is_real(times, tie) }
   claim every longer_at: Int, shorter_at: Int {
     if are_tied(times.rows, longer_at, shorter_at) { lists(result, longer_at, shorter_at) }
   }
@@ -63,7 +79,7 @@ fn find_for(times: MinimumTimes, longer_at: Size, spare: Code) -> List<Tie> {
   proved require longer_at < times.rows.size
     and every row in times.rows { not mentions(row, spare) }
 
-  claim every tie in result { are_tied(times.rows, tie.longer_at, tie.shorter_at) }
+  claim every tie in result { is_real(times, tie) }
   claim every shorter_at: Int {
     if are_tied(times.rows, longer_at, shorter_at) { lists(result, longer_at, shorter_at) }
   }
