@@ -27,6 +27,9 @@ pub spec fn MinimumTimes.applies(self, at: Int, journey: Journey) -> Bool {
 pub fn MinimumTimes.find(self, journey: Journey) -> Size {
   claim @applies(result, journey)
 
+  // No journey is left without a time.
+  claim never panics
+
   var best =
     @rows.find_where(row => row.covers(journey)) else panic("the standard row covers every journey")
 

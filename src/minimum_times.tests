@@ -1,7 +1,7 @@
 import random
 import ./journey { Leg }
 import ./precedence { Field }
-import ./row { Side }
+import ./row { Side, Span, all_flights }
 import ./small_world { SmallTable, all_journeys, model_new_row }
 
 fn applied(exceptions: [Row], fields: [Field; 7]) -> Text {
@@ -31,6 +31,17 @@ test "the longer of two equally specific times applies" {
   short = Row { name: "a", arrival: Side { airline: "BA" }, minutes: 45 }
   long = Row { ..short, name: "b", minutes: 46 }
   expect applied([short, long], Field.all) == "b" and applied([long, short], Field.all) == "b"
+}
+
+test "a narrower range isn't more specific, and the widest still names its field" {
+  wide = Row { name: "wide", arrival: Side { flights: all_flights }, minutes: 50 }
+  narrow = Row {
+    name: "narrow",
+    arrival: Side { flights: Span { first: 117, last: 117 } },
+    minutes: 40,
+  }
+
+  expect applied([narrow, wide], Field.all) == "wide"
 }
 
 test "it agrees with the model, however the table is shuffled" (drawn: SmallTable, seed: u16) {

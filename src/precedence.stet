@@ -16,8 +16,25 @@ pub const field_count = 7
 pub data Precedence { fields: [Field; field_count] }
   where every field in Field.all { fields.has(field) }
 
+spec fn emptied(row: Row, field: Field) -> Row {
+  var rest = row
+  match field {
+    :arrival_terminal => rest.arrival.terminal = none
+    :arrival_airline => rest.arrival.airline = none
+    :arrival_flights => rest.arrival.flights = none
+    :departure_terminal => rest.departure.terminal = none
+    :departure_airline => rest.departure.airline = none
+    :departure_flights => rest.departure.flights = none
+    :dates => rest.days = none
+  }
+
+  rest
+}
+
 // Whether the row asks anything of this field.
 pub fn names(row: Row, field: Field) -> Bool {
+  claim result == (row != emptied(row, field))
+
   match field {
     :arrival_terminal => row.arrival.terminal is not none
     :arrival_airline => row.arrival.airline is not none

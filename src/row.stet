@@ -50,7 +50,23 @@ pub fn Row.covers_arrival(self, day: Int, arrival: Leg) -> Bool {
   @arrival.covers(arrival)
 }
 
+spec fn code_fits(cell: Code?, code: Code) -> Bool { cell is none or cell == code }
+
+spec fn number_fits(cell: Span?, number: Int) -> Bool {
+  if cell is some(span) { span.first <= number <= span.last } else { true }
+}
+
 pub fn Row.covers(self, journey: Journey) -> Bool {
+  // The other modules' claims rest on this function, so its own uses none of its helpers.
+  claim result
+    == (code_fits(@arrival.terminal, journey.arrival.terminal)
+      and code_fits(@arrival.airline, journey.arrival.airline)
+      and number_fits(@arrival.flights, journey.arrival.number)
+      and code_fits(@departure.terminal, journey.departure.terminal)
+      and code_fits(@departure.airline, journey.departure.airline)
+      and number_fits(@departure.flights, journey.departure.number)
+      and number_fits(@days, journey.day))
+
   @covers_arrival(journey.day, journey.arrival) and @departure.covers(journey.departure)
 }
 
