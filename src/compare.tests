@@ -47,8 +47,8 @@ test "it lists the same changes as trying every pair of flights" (drawn: SmallTa
     found.push(
       (
         change.effect,
-        change.arrival.leg,
-        change.departure.leg,
+        flights.arrivals[change.arrival_at].leg,
+        flights.departures[change.departure_at].leg,
         change.gap,
         change.old_row.name,
         change.new_row.name,

@@ -12,6 +12,20 @@ pub port OldLookup {
   OldTable.first_match(self, journey: Journey) readonly -> Size?
 }
 
+pub spec fn is_first_match(rows: [Row], at: Int, journey: Journey) -> Bool {
+  0 <= at < rows.size
+    and rows[at].covers(journey)
+    and every earlier in 0..at { not rows[earlier].covers(journey) }
+}
+
+// What proofs assume of the C code, since it's only tested: each row that it has returned so far
+// was the first of `rows` to cover the journey.
+pub spec fn gave_first_matches(rows: [Row]) -> Bool {
+  every OldTable.first_match(_, journey) returned found {
+    if found is some(at) { is_first_match(rows, at, journey) }
+  }
+}
+
 // For a table that has a standard row.
 pub fn OldTable.find(self, journey: Journey) -> Size {
   @first_match(journey) else panic("the standard row matches every journey")

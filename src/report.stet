@@ -57,17 +57,19 @@ fn clock(flight: Flight) -> Text {
   "{flight.local.time.hour.zero_pad(2)}:{flight.local.time.minute.zero_pad(2)}"
 }
 
-fn describe(change: Change) -> Text {
-  journey = compare.journey_of(change.arrival, change.departure)
-  stay = "{clock(change.arrival)} to {clock(change.departure)} ({change.gap} min)"
+fn describe(change: Change, timetable: Timetable) -> Text {
+  arrival = timetable.arrivals[change.arrival_at]
+  departure = timetable.departures[change.departure_at]
+  journey = compare.journey_of(arrival, departure)
+  stay = "{clock(arrival)} to {clock(departure)} ({change.gap} min)"
   "{journey}, {stay}: old {time_of(change.old_row)}, new {time_of(change.new_row)}"
 }
 
 pub fn comparison(times: MinimumTimes, timetable: Timetable) -> Text {
   var possible = List<Text>(), too_tight = List<Text>()
   compare.each_change(times, timetable, change => match change.effect {
-    :now_possible => possible.push(describe(change))
-    :now_too_tight => too_tight.push(describe(change))
+    :now_possible => possible.push(describe(change, timetable))
+    :now_too_tight => too_tight.push(describe(change, timetable))
   })
 
   section("Now possible", possible) + section("Now too tight", too_tight) + tie_section(times)
