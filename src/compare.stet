@@ -111,7 +111,7 @@ spec fn all_came_before(arrival_at: Int, departure_at: Int) -> Bool {
 // A claim can't name a closure's calls, so `each_change` makes all of them through this.
 fn pass_on(change: Change, handle: fn(Change)) { handle(change) }
 
-// Passes each change to `handle`, in order of arrival and then of departure.
+// Passes each change to `handle`, in the timetable's order of arrivals and then of departures.
 pub fn each_change(times: MinimumTimes, timetable: Timetable, handle: fn(Change)) {
   // With any other rows, `gave_first_matches` could be false, and the claims below would be empty.
   claim before OldTable.load(rows) { rows == times.rows }

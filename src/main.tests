@@ -95,6 +95,35 @@ test "a gap is real minutes on the night that the clocks change" with scenarios 
   })
 }
 
+test "connections are listed by the time of arrival, and then of departure" with scenarios {
+  with_example(() => {
+    listed = compared("""
+      departure,BA,2,5,2027-08-20T08:50+01:00
+      departure,BA,1,5,2027-08-20T08:45+01:00
+      arrival,BA,1402,5,2027-08-20T08:01+01:00
+      arrival,BA,1401,5,2027-08-20T08:00+01:00
+      arrival,BA,1400,5,2027-08-20T08:00+01:00
+      """)
+    expect listed.lines()[..6].map(line => "{line.cut('(').0.trim()}") == [
+      "Now possible: 5",
+      "2027-08-20 BA-1401@5 BA-1@5, 08:00 to 08:45",
+      "2027-08-20 BA-1400@5 BA-1@5, 08:00 to 08:45",
+      "2027-08-20 BA-1401@5 BA-2@5, 08:00 to 08:50",
+      "2027-08-20 BA-1400@5 BA-2@5, 08:00 to 08:50",
+      "2027-08-20 BA-1402@5 BA-2@5, 08:01 to 08:50",
+    ]
+  })
+}
+
+test "a flight that's in the timetable twice has its connections listed twice" with scenarios {
+  with_example(() => {
+    arrival = "arrival,BA,1400,5,2027-08-20T08:00+01:00\n"
+    departure = "departure,BA,1,5,2027-08-20T08:45+01:00\n"
+    expect compared(arrival + arrival + departure).starts_with("Now possible: 2\n")
+    expect compared(arrival + departure + departure).starts_with("Now possible: 2\n")
+  })
+}
+
 test "an empty timetable has no changes" with scenarios {
   with_example(() => {
     expect compared("").starts_with("Now possible: 0\nNow too tight: 0\n")

@@ -6,7 +6,7 @@ import ./minimum_times { MinimumTimes }
 import ./old_lookup { OldTable }
 import ./row { Row }
 import ./ties
-import ./timetable { Flight, Timetable }
+import ./timetable { Flight, Instant, Timetable }
 
 fn time_of(row: Row) -> Text { "{row.minutes} min ({row.name})" }
 
@@ -57,20 +57,34 @@ fn clock(flight: Flight) -> Text {
   "{flight.local.time.hour.zero_pad(2)}:{flight.local.time.minute.zero_pad(2)}"
 }
 
-fn describe(change: Change, timetable: Timetable) -> Text {
+// A connection's line, and the times of its arrival and its departure.
+data Listed { when: (Instant, Instant), line: Text }
+
+fn describe(change: Change, timetable: Timetable) -> Listed {
   arrival = timetable.arrivals[change.arrival_at]
   departure = timetable.departures[change.departure_at]
   journey = compare.journey_of(arrival, departure)
   stay = "{clock(arrival)} to {clock(departure)} ({change.gap} min)"
-  "{journey}, {stay}: old {time_of(change.old_row)}, new {time_of(change.new_row)}"
+  line = "{journey}, {stay}: old {time_of(change.old_row)}, new {time_of(change.new_row)}"
+  Listed { when: (arrival.at, departure.at), line }
+}
+
+// `each_change` finishes with one arrival before the next, even if both land in the same minute.
+fn in_time_order(take listed: List<Listed>) -> List<Text> {
+  listed.sort_by(each => each.when)
+  var lines = List<Text>()
+  for each in take listed { lines.push(take each.line) }
+  lines
 }
 
 pub fn comparison(times: MinimumTimes, timetable: Timetable) -> Text {
-  var possible = List<Text>(), too_tight = List<Text>()
+  var possible = List<Listed>(), too_tight = List<Listed>()
   compare.each_change(times, timetable, change => match change.effect {
     :now_possible => possible.push(describe(change, timetable))
     :now_too_tight => too_tight.push(describe(change, timetable))
   })
 
-  section("Now possible", possible) + section("Now too tight", too_tight) + tie_section(times)
+  section("Now possible", in_time_order(possible))
+    + section("Now too tight", in_time_order(too_tight))
+    + tie_section(times)
 }
