@@ -1,8 +1,9 @@
 import random
 import ./journey { Leg }
+import ./model_report { model_lookup }
 import ./precedence { Field, Precedence }
 import ./row { Side }
-import ./small_world { SmallTable, all_journeys, model_covers, model_finalists, model_new_row }
+import ./small_world { SmallTable, all_journeys }
 
 test "shuffling the table doesn't change how its ties are reported" (drawn: SmallTable, seed: u16) {
   times = drawn.times()
@@ -35,20 +36,6 @@ test "lookup has a line for each row that ties, in order of name" {
     "tie: 40 min (b) is equally specific, but the longer time applies",
     "tie: 40 min (c) is equally specific, but the longer time applies",
   ]
-}
-
-fn model_time(row: Row) -> Text { "{row.minutes} min ({row.name})" }
-
-fn model_lookup(times: MinimumTimes, journey: Journey) -> Text {
-  old_row = times.rows.filter(row => model_covers(row, journey))[0]
-  new_row = model_new_row(times, journey)
-  var text = "old: {model_time(old_row)}\nnew: {model_time(new_row)}\n"
-  for row in model_finalists(times, journey).sorted_by(row => row.name[..]) {
-    if row.minutes == new_row.minutes { continue }
-    text.add("tie: {model_time(row)} is equally specific, but the longer time applies\n")
-  }
-
-  text
 }
 
 test "lookup prints what the model does" (drawn: SmallTable, is_crowded: Bool, pick: u16) {

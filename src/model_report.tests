@@ -1,0 +1,80 @@
+// What each command should print, worked out in the plainest way.
+import ./concealed
+import ./journey { Journey, Leg }
+import ./minimum_times { MinimumTimes }
+import ./row { Row }
+import ./small_world { model_covers, model_finalists, model_new_row }
+import ./ties
+import ./wide_world { WideWorld, date_text }
+
+fn model_old_row(times: MinimumTimes, journey: Journey) -> Row {
+  times.rows.filter(row => model_covers(row, journey))[0]
+}
+
+fn model_time(row: Row) -> Text { "{row.minutes} min ({row.name})" }
+
+fn model_leg(leg: Leg) -> Text { "{leg.airline}-{leg.number}@{leg.terminal}" }
+
+pub fn model_journey(journey: Journey) -> Text {
+  "{date_text(journey.day)} {model_leg(journey.arrival)} {model_leg(journey.departure)}"
+}
+
+fn model_section(title: Str, lines: [Text]) -> Text {
+  "{title}: {lines.size}\n" + lines.map(line => "  {line}\n").join("")
+}
+
+pub fn model_lookup(times: MinimumTimes, journey: Journey) -> Text {
+  new_row = model_new_row(times, journey)
+  var text = "old: {model_time(model_old_row(times, journey))}\nnew: {model_time(new_row)}\n"
+  for row in model_finalists(times, journey).sorted_by(row => row.name[..]) {
+    if row.minutes == new_row.minutes { continue }
+    text.add("tie: {model_time(row)} is equally specific, but the longer time applies\n")
+  }
+
+  text
+}
+
+// The ties and the examples come from the proved searches, but their order and wording don't.
+fn model_ties(times: MinimumTimes) -> Text {
+  rows = times.rows.sorted_by(row => row.name[..])
+  found = ties.find_all(MinimumTimes { rows, order: times.order })
+  lines = found.sorted_by(tie => (tie.longer_at, tie.shorter_at)).map(tie => {
+    ending = tie.example.map(journey => "as on {model_journey(journey)}")
+      else "but other rows apply wherever they overlap"
+    "{model_time(rows[tie.longer_at])} over {model_time(rows[tie.shorter_at])}, {ending}"
+  })
+
+  model_section("Equally specific rows that disagree", lines)
+}
+
+fn model_times(times: MinimumTimes, journey: Journey) -> Text {
+  "old {model_time(model_old_row(times, journey))}, new {model_time(model_new_row(times, journey))}"
+}
+
+pub fn model_journeys(times: MinimumTimes) -> Text {
+  lines = concealed.find_all(times)
+    .sorted_by(found => (found.new_at, found.old_at))
+    .map(found => "{model_journey(found.journey)}: {model_times(times, found.journey)}")
+  model_section("Concealed by the old order", lines) + model_ties(times)
+}
+
+pub fn model_comparison(world: WideWorld) -> Text {
+  var pairs =
+    world.arrivals.flat_map(arrival => world.departures.map(departure => (arrival, departure)))
+  pairs.sort_by(((arrival, departure)) => (arrival.at(), departure.at()))
+  var possible = List<Text>(), too_tight = List<Text>()
+  for (arrival, departure) in pairs {
+    journey = Journey { day: arrival.day(), arrival: arrival.leg, departure: departure.leg }
+    gap = departure.at() - arrival.at()
+    was_allowed = gap >= model_old_row(world.times, journey).minutes
+    is_allowed = gap >= model_new_row(world.times, journey).minutes
+    if was_allowed == is_allowed { continue }
+    stay = "{arrival.clock()} to {departure.clock()} ({gap} min)"
+    line = "{model_journey(journey)}, {stay}: {model_times(world.times, journey)}"
+    if is_allowed { possible.push(line) } else { too_tight.push(line) }
+  }
+
+  model_section("Now possible", possible)
+    + model_section("Now too tight", too_tight)
+    + model_ties(world.times)
+}
