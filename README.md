@@ -31,7 +31,12 @@ Build it with `stet build`, which needs a C compiler. That writes tmp/main, and 
     Equally specific rows that disagree: 1
       120 min (summer-works) over 105 min (train-closed), as on 2027-08-15 OTHER-1@3 OTHER-1@5
 
-It exits with 0 when it has answered, even if it reports ties, and with 2 for a bad argument or file.
+| Exit code | Meaning |
+|-|-|
+| 0 | It has answered, even if it reports ties. |
+| 2 | An argument or a file is bad, or main.foreign is missing. Nothing is printed but the message. |
+| 3 | Its output is incomplete, as when the disk is full. Don't use what was written. |
+| 141 | Whatever was reading its output stopped early, as `head` does. |
 
 ## The files
 - **The table** ([example](example/table.csv)) is CSV. Each row has a unique name and its minutes. It may ask for a terminal, an airline and flights (`117` or `100-199`) on either side, and for a first and a last date. An empty cell covers anything, and a range includes both ends. The table needs a standard row, which has no conditions.

@@ -33,5 +33,14 @@ expect_text out 'new: 45 min (shuttle)'
 expect_exit 2 "$PROGRAM" lookup missing order.txt 2027-03-01 BA-1400@5 BA-117@5
 expect_text err 'no such file or folder'
 
+# A report that didn't fit on the disk mustn't pass for a whole one.
+if [ -c /dev/full ]; then
+  expect_exit 3 sh -c '"$PROGRAM" journeys table.csv order.txt > /dev/full'
+  expect_text err 'mct: the output is incomplete'
+fi
+
+expect_exit 3 sh -c '"$PROGRAM" journeys table.csv order.txt >&-'
+expect_text err 'mct: the output is incomplete'
+
 expect_exit 0 "$PROGRAM" --help
 expect_text out usage
