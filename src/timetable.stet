@@ -53,5 +53,9 @@ fn parse_time(text: Str) -> (zone.LocalTime, Instant)? {
   parsed = try zone.parse_iso8601(text)
   micros = (try parsed.moment()).micros()
   if micros % 1m.micros() != 0 or parsed.extra_nanos != 0 { return none }
-  (parsed.local_time(), micros / 1m.micros())
+
+  // 24:00 on the last day of 9999 has no date, and comes back as the millisecond before it.
+  local = parsed.local_time()
+  if local.time.ms != 0 { return none }
+  (local, micros / 1m.micros())
 }

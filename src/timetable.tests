@@ -24,6 +24,13 @@ test "a time has to be in the years 0 to 9999, in UTC" {
   expect read_lines("arrival,BA,1,5,{beyond}") fails Mistake { line: 2, .. }
 }
 
+test "the midnight that ends a day has the next day's date, if there is one" {
+  midnight = each("24:00", "23:59:60")
+  flight = read_lines("arrival,BA,1,5,2027-08-20T{midnight}+01:00").arrivals[0]
+  expect "{flight.local.date}" == "2027-08-21"
+  expect read_lines("arrival,BA,1,5,9999-12-31T{midnight}+01:00") fails Mistake { line: 2, .. }
+}
+
 test "other columns are ignored" {
   expect parse(
     "gate,time,terminal,flight,airline,direction\nA1,2027-06-01T09:00Z,5,1,BA,arrival"
