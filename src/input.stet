@@ -5,16 +5,15 @@ import csv
 pub data Mistake { line: Int? = none, message: Text }
 
 // One row of a CSV file.
-pub type Cells { reader: read csv.Reader }
+pub type Cells { names: [Text], row: [Text], line: Int }
 
 // Returns the cell without the spaces around it.
 pub fn Cells.get(self, column: Str) -> Str {
-  (@reader.get(column) else panic("`read_csv` has checked the header")).trim()
+  at = @names.find_where(name => name == column) else panic("`read_csv` has checked the header")
+  @row[at].trim()
 }
 
-pub fn Cells.mistake(self, take message: Text) -> Mistake {
-  Mistake { line: @reader.line, message }
-}
+pub fn Cells.mistake(self, take message: Text) -> Mistake { Mistake { line: @line, message } }
 
 // Reads a cell with `parse`. `expected` describes a valid cell, for the message.
 pub fn Cells.required<T: Owned>(self, column: Str, expected: Str, parse: fn(Str) -> T?) -> T {
@@ -35,25 +34,44 @@ pub fn read_csv(
   handle: fn(Cells) fails Mistake,
 ) {
   {
-    var reader = csv.named_reader(text, ',')
-    reader.rename_columns(name => name.trim().lower_ascii())
+    var reader = csv.reader(text, ',')
+    names = if next_row(edit reader) {
+      reader.row.map(name => name.trim().lower_ascii())
+    } else {
+      []
+    }
+
     for column in columns {
-      if not reader.names.any(name => name == column) {
-        fail Mistake { message: "there's no column named {column}" }
+      count = names.count(name => name == column)
+      if count == 0 { fail Mistake { message: "there's no column named {column}" } }
+      if count > 1 {
+        fail csv.ParseError { line: reader.line, kind: :duplicate_column }
       }
     }
 
-    for name in reader.names {
+    for name in names {
       if not allows_other_columns and not columns.has(name) {
         fail Mistake { message: "the column \"{name}\" isn't known" }
       }
     }
 
-    while reader.next() {
-      // Spreadsheets often save a few rows of empty cells.
-      if not reader.row.all(cell => cell.is_blank()) { handle(Cells { reader }) }
+    while next_row(edit reader) {
+      if reader.row.size != names.size {
+        fail csv.ParseError { line: reader.line, kind: :wrong_cell_count }
+      }
+
+      handle(Cells { names, row: reader.row, line: reader.line })
     }
   } catch csv.ParseError(e) {
     fail Mistake { line: e.line, message: "{e.kind.message()}" }
   }
+}
+
+// Skips rows of empty cells, which spreadsheets often save, however many cells they have.
+fn next_row(edit reader: csv.Reader) -> Bool {
+  while reader.next() {
+    if not reader.row.all(cell => cell.is_blank()) { return true }
+  }
+
+  false
 }

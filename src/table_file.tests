@@ -38,6 +38,28 @@ test "a spreadsheet's export is read" {
   expect rows_in(text) == [Row { name: "a, b", minutes: 90 }]
 }
 
+test "a row of empty cells is ignored, whatever its length and wherever it is" {
+  empty = each("", "  ", ",,", " , ", ",,,,,,,,,", ",,,,,,,,,,,,")
+  expect rows_in("{empty}\n{header()}\n{empty}\nx,,,,,,,,,90\n{empty}\n")
+    == [Row { name: "x", minutes: 90 }]
+  expect rows_in("{empty}\n{header()}\n{empty}\nx,,,,,,,,,\n") fails Mistake { line: 4, .. }
+}
+
+test "a cell that could be a lost condition is refused" {
+  expect refusal("x,,,,,,,,,5,BA") == "a row has a different number of cells than the header"
+  expect refusal("x,,,,,,,,5") == "a row has a different number of cells than the header"
+  again = each("arrival_airline", " Arrival_Airline")
+  expect rows_in("{header()},{again}\nx,,,,,,,,,5,BA\n") fails Mistake {
+    line: 1,
+    message: "two columns have the same name",
+  }
+
+  expect rows_in("{header()},\nx,,,,,,,,,5,BA\n") fails Mistake {
+    message: "the column \"\" isn't known",
+    ..,
+  }
+}
+
 test "a bad cell is refused, with its line and column" {
   minutes = each("", "-1", "1.5", "9223372036854775808")
   expect refusal("x,,,,,,,,,{minutes}") == "minutes must be a whole number, 0 or more"

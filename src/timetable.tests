@@ -37,6 +37,12 @@ test "other columns are ignored" {
   ).arrivals.size == 1
 }
 
+test "only a column that's ignored may be repeated" {
+  flight = "arrival,BA,1,5,2027-06-01T09:00Z,A1,A2"
+  expect parse("{columns.join(",")},gate,gate\n{flight}").arrivals.size == 1
+  expect parse("{columns.join(",")},gate,terminal\n{flight}") fails Mistake { line: 1, .. }
+}
+
 test "a time needs an offset and a whole minute" {
   written = each(
     "2027-06-01T08:30",
