@@ -1,3 +1,4 @@
+import ./journey { parse_day }
 import ./row { Span }
 import ./small_world { SmallRow, all_journeys, model_covers, rows_of }
 
@@ -26,6 +27,21 @@ test "an example steps around its rivals" {
 
   journey = journey_in_both(a, b, [rival], "OTHER") else panic("flight 199 is free")
   expect "{journey}" == "2027-01-01 OTHER-1@5 BA-199@OTHER"
+}
+
+test "an example falls on the free day that's nearest to 2027-01-01" {
+  (first, last, nearest) = each(
+    ("2020-01-01", "2026-12-31", "2026-12-31"),
+    ("2020-01-01", "2030-01-01", "2027-01-01"),
+    ("2027-01-02", "2030-01-01", "2027-01-02"),
+  )
+  days = Span {
+    first: parse_day(first) else panic("it's a date"),
+    last: parse_day(last) else panic("it's a date"),
+  }
+
+  found = journey_in_both(from_terminal("5"), Row { name: "b", days, minutes: 0 }, [], "OTHER")
+  expect found?.day == parse_day(nearest)
 }
 
 test "a journey is found just when trying them all finds one" (

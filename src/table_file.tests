@@ -98,3 +98,8 @@ test "an order lists each field once" {
     ..,
   }
 }
+
+test "an order that was saved on Windows, or indented, is read" {
+  listed = Field.all.map(field => "{field.name}").join("\r\n  ")
+  expect parse_order("\u{feff}{listed}\r\n").fields == Field.all
+}
