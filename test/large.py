@@ -49,6 +49,24 @@ def write_table(path, rows):
             print(",".join("%d-%d" % c if isinstance(c, tuple) else str(c) for c in cells), file=file)
 
 
+def write_timetable(path, days, arrivals, departures):
+    with open(path, "w") as file:
+        print("direction,airline,flight,terminal,time", file=file)
+        for day in days:
+            for direction, flights in (("arrival", arrivals), ("departure", departures)):
+                for flight in flights:
+                    print(direction, *flight[:3], f"{day}T{clock(flight)}+01:00", sep=",", file=file)
+
+
+def connection(day, arrival, departure, old, new):
+    return (f"{day} {leg(arrival)} {leg(departure)}, {clock(arrival)} to {clock(departure)} "
+            f"({departure[3] - arrival[3]} min): {times(old, new)}")
+
+
+def in_time_order(connections):
+    return sorted(connections, key=lambda each: (each[0][3], each[1][3]))
+
+
 def covering(rows, day, side, flight):
     airline, number, terminal = flight[:3]
     return [row for row in rows
@@ -68,10 +86,14 @@ def times(old, new):
 
 
 def run(*arguments):
-    """Returns the lines of each section."""
+    """Returns the lines of each section, after checking the count in its title."""
     output = subprocess.run([os.environ["PROGRAM"], *arguments], check=True, stdout=subprocess.PIPE, text=True)
-    return [[line.strip() for line in section.splitlines()[1:]]
-            for section in re.split(r"\n(?=\S)", output.stdout)]
+    sections = []
+    for section in re.split(r"\n(?=\S)", output.stdout):
+        title, *lines = section.splitlines()
+        assert title.endswith(f": {len(lines)}"), title
+        sections.append([line.strip() for line in lines])
+    return sections
 
 
 rows = [make_row(number) for number in range(2000)]
@@ -82,11 +104,7 @@ write_table("table.csv", rows)
 write_table("reversed.csv", rows[::-1])
 with open("order.txt", "w") as file:
     print("\n".join(ORDER), file=file)
-with open("timetable.csv", "w") as file:
-    print("direction,airline,flight,terminal,time", file=file)
-    for direction, flights in (("arrival", arrivals), ("departure", departures)):
-        for flight in flights:
-            print(direction, *flight[:3], f"{DAY}T{clock(flight)}+01:00", sep=",", file=file)
+write_timetable("timetable.csv", [DAY], arrivals, departures)
 
 examples, ties = run("journeys", "table.csv", "order.txt")
 assert len(examples) > 1000 and ties
@@ -108,10 +126,25 @@ for arrival in arrivals:
         old, new = old_and_new(covering(relevant, DAY, "departure", departure))
         assert old["minutes"] == new["minutes"] or times(old, new) in shown
         if (gap >= old["minutes"]) != (gap >= new["minutes"]):
-            (possible if gap >= new["minutes"] else too_tight).append(
-                f"{DAY} {leg(arrival)} {leg(departure)}, {clock(arrival)} to {clock(departure)} "
-                f"({gap} min): {times(old, new)}")
+            (possible if gap >= new["minutes"] else too_tight).append((arrival, departure, old, new))
 
-found = run("compare", "table.csv", "order.txt", "timetable.csv")
 assert possible and too_tight
-assert [sorted(found[0]), sorted(found[1]), found[2]] == [sorted(possible), sorted(too_tight), ties]
+expected = [[connection(DAY, *each) for each in in_time_order(found)] for found in (possible, too_tight)]
+assert run("compare", "table.csv", "order.txt", "timetable.csv") == [*expected, ties]
+
+# Nothing is cut off a long timetable or a long report: here are 30 days, and over 300,000 lines.
+standard, quick = {"name": "standard", "minutes": 60}, {"name": "quick", "arrival_terminal": "5", "minutes": 0}
+days = [f"2027-06-{day:02}" for day in range(1, 31)]
+at_five = [(airline, number, "5", minute) for airline, number, _, minute in arrivals]
+write_table("two.csv", [standard, quick])
+write_timetable("month.csv", days, at_five, departures)
+pairs = in_time_order((a, d) for a in at_five for d in departures if 0 <= d[3] - a[3] < 60)
+expected = [connection(day, *pair, standard, quick) for day in days for pair in pairs]
+assert len(expected) > 300_000
+assert run("compare", "two.csv", "order.txt", "month.csv") == [expected, [], []]
+
+# Both lookups reach the last row of a table whose positions don't fit in 16 bits.
+others = [{"name": f"other{number}", "arrival_airline": f"X{number}", "minutes": 1} for number in range(70_000)]
+write_table("long.csv", [*others, standard, quick])
+output = subprocess.check_output([os.environ["PROGRAM"], "lookup", "long.csv", "order.txt", DAY, "BA-1@5", "BA-2@5"])
+assert output == b"old: 60 min (standard)\nnew: 0 min (quick)\n"
