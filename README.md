@@ -44,18 +44,26 @@ Build it with `stet build`, which needs a C compiler. That writes tmp/main, and 
 - **The timetable** ([example](example/timetable.csv)) is CSV, with a row for each arrival and departure. A time is the airport's local time, with its offset from UTC.
 
 ## What's proved
-These hold for every table, order and journey, once they've been read.
-- The row that applies covers the journey, and no row that covers it is more specific. Whatever order is declared, an exception never loses to a row that names only some of its fields.
+These hold for every table, order, journey and timetable, once they've been read. The proofs stop at the answers that src/report.stet is given to print.
+- A row covers a journey just when the journey fits each cell that's filled in, and it names just those fields.
+- Every journey has a row that applies. It covers the journey, and no row that covers it is more specific. Whatever order is declared, an exception never loses to a row that names only some of its fields.
 - Among equally specific rows, the longest time applies.
 - Shuffling the table changes neither the new time nor the name of the row that gives it.
-- Every two equally specific rows that disagree about some journey are found.
+- The ties for `lookup` are just the rows that cover the journey, are as specific as the one that applies, and give another time. That time is always shorter, and they come in order of name.
+- The ties for `journeys` and `compare` are just the pairs of equally specific rows that share a journey and give different times. A tie's example is a journey that both rows cover and that the longer one applies to. It has none only if there's no such journey.
 - If any journey's first matching row has a different time from the row that applies, that pair of rows gets an example. Every example is such a journey.
-- Given the two times, a connection becomes possible just when its gap is at least the new time and less than the old, and too tight in the opposite case. So exactly the required minutes are enough.
-- The two shortcuts in `compare` are each safe: setting aside the rows that don't cover an arrival keeps the new answer, and a departure is skipped only if all the remaining rows agree on whether there's time.
+- **As long as the C code returns the first matching row,** `compare` finds every connection that one lookup allows and the other doesn't, once each, and no other. Each has the right gap and the right old and new times. It becomes possible just when its gap is at least the new time and less than the old, and too tight in the opposite case, so exactly the required minutes are enough. This proof stops at `pass_on`, the one line that hands each connection to the report.
 
 ## What's only tested
-- Which journeys a row covers and which fields it names. The proofs take those as defined, and tests compare them with a plain model.
 - That the C code returns the first matching row.
-- The loop in `compare` that pairs the flights and asks both lookups, and the examples that are shown for ties.
-- Reading the files, working out a gap from two times, and wording the reports.
-- Speed. With 2,000 rows, `journeys` takes under a second, and `compare` about ten seconds for a month of 1,300 flights a day. The time grows faster than the table does, most of all if many rows overlap.
+- Reading the files, which includes turning a local time and its offset into a date and an instant.
+- That a report prints all that was found, with the right words and counts and in the right order, and the exit codes.
+- Which of the possible journeys is chosen as an example.
+
+The tests compare each command's whole output with a plain model's, on generated files with values from the ends of every range. test/large.py checks the built program against a separate Python version on 2,000 rows, and tries a month of flights and a table of 70,000 rows.
+
+## What's checked as it runs
+A file is refused unless the table has a standard row and unique names, the order has each field once, and every cell is in range. If the C code finds no row, or one beyond the table, the program stops with exit code 101. Its answer isn't checked further.
+
+## Speed
+This was measured by hand, and no test checks it. With 2,000 rows, `journeys` takes under a second, and `compare` five to ten seconds for a month of 1,300 flights a day. The time grows faster than the table does, most of all if many rows overlap.
