@@ -90,6 +90,18 @@ test "an overnight connection has the date of its arrival" with scenarios {
   })
 }
 
+test "a timetable in UTC is refused, since it doesn't say which date's rows apply" with scenarios {
+  with_example(() => {
+    local = "arrival,AA,1,3,2027-06-01T00:30+01:00\ndeparture,BA,2,5,2027-06-01T02:10+01:00"
+    expect compared(local).contains("Now too tight: 1\n")
+    expect compared("arrival,AA,1,3,2027-05-31T23:30Z\ndeparture,BA,2,5,2027-06-01T01:10Z") == ""
+    expect run_command("compare table order timetable") == refused(
+      "timetable:2: time must be a whole minute of local time with its offset (not Z), "
+        + "like 2027-06-01T08:30+01:00"
+    )
+  })
+}
+
 test "a gap is real minutes on the night that the clocks change" with scenarios {
   with_example(() => {
     flights = "arrival,BA,1400,5,2027-10-31T01:30+01:00\ndeparture,BA,2,5,2027-10-31T01:20+00:00"
