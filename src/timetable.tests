@@ -1,4 +1,5 @@
 import ./input { Mistake }
+import ./wide_world { date_text }
 
 fn read_lines(lines: Str) -> Timetable { parse("direction,airline,flight,terminal,time\n{lines}") }
 
@@ -57,4 +58,40 @@ test "a time needs an offset and a whole minute" {
 test "a flight needs all of its cells" {
   start = each("transit,BA,1,5", "arrival,,1,5", "arrival,BA,0,5", "arrival,BA,1,")
   expect read_lines("{start},2027-06-01T08:30Z") fails Mistake { line: 2, .. }
+}
+
+type MinuteOfDay = Int where 0 <= it < 24 * 60
+type HoursAhead = Int where -12 <= it <= 14
+
+// Writes a count of minutes since 1970 as a date and a time.
+fn clock_text(minutes: Int) -> Text {
+  (day, minute) = (minutes.floor_div(24 * 60), minutes.floor_mod(24 * 60))
+  "{date_text(day)}T{(minute / 60).zero_pad(2)}:{(minute % 60).zero_pad(2)}"
+}
+
+// Returns the minutes since 1970 on the airport's clock and in UTC, or none if it's refused.
+fn read_time(written: Str) -> (Int, Int)? {
+  timetable = read_lines("arrival,BA,1,5,{written}") catch _ { return none }
+  Flight { local, at, .. } = timetable.arrivals[0]
+  ((local.date.day_number() * 24 + local.time.hour) * 60 + local.time.minute, at)
+}
+
+test "however a time is written, it's read as the airport's own or refused" (
+  day: u16,
+  minute: MinuteOfDay,
+  hours: HoursAhead,
+) {
+  local = Int(day) * 24 * 60 + minute
+  utc = local - hours * 60
+  offset = "{if hours < 0 { "-" } else { "+" }}{hours.abs().zero_pad(2)}"
+  for tag in ["", "[Airport/Zone]", "[GMT{offset}:00]"] {
+    for ending in ["{offset}:00", " {offset}:00", "{offset}00", "{offset}", ":00.000{offset}:00"] {
+      expect read_time("{clock_text(local)}{ending}{tag}") == (local, utc)
+    }
+
+    // These give the instant, but not what the airport's clock showed.
+    for ending in ["Z", "z", " Z", ":00Z", "-00:00", "-0000", "-00", " UTC"] {
+      expect read_time("{clock_text(utc)}{ending}{tag}") is none
+    }
+  }
 }
