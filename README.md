@@ -41,7 +41,7 @@ Build it with `stet build`, which needs a C compiler. That writes tmp/main, and 
 ## The files
 - **The table** ([example](example/table.csv)) is CSV. Each row has a unique name and its minutes. It may ask for a terminal, an airline and flights (`117` or `100-199`) on either side, and for a first and a last date. An empty cell covers anything, and a range includes both ends. The table needs a standard row, which has no conditions.
 - **The order** ([example](example/order.txt)) lists all seven fields, starting with the one that matters most. Of two rows that cover a journey, the more specific is the one that names the first field that only one of them names.
-- **The timetable** ([example](example/timetable.csv)) is CSV, with a row for each arrival and departure. A time is the airport's local time, with its offset from UTC.
+- **The timetable** ([example](example/timetable.csv)) is CSV, with a row for each arrival and departure. A time is the airport's local time, with its offset from UTC. One that ends in `Z` or `-00:00` is refused, since it doesn't give the local date. Where the airport's clocks do show UTC, write `+00:00`.
 
 ## What's proved
 These hold for every table, order, journey and timetable, once they've been read. The proofs stop at the answers that src/report.stet is given to print.

@@ -43,7 +43,7 @@ fn read_flight(cells: Cells) -> Flight {
 
   (local, at) = cells.required(
     "time",
-    "a whole minute with its offset, like 2027-06-01T08:30+01:00",
+    "a whole minute of local time with its offset (not Z), like 2027-06-01T08:30+01:00",
     parse_time,
   )
   Flight { leg, local, at }
@@ -51,6 +51,11 @@ fn read_flight(cells: Cells) -> Flight {
 
 fn parse_time(text: Str) -> (zone.LocalTime, Instant)? {
   parsed = try zone.parse_iso8601(text)
+  (stamp, _tags) = text.cut('[')
+
+  // Z and -00:00 give the instant, but don't say what the airport's clock showed (RFC 9557).
+  if parsed.offset == 0 and not stamp.has('+') { return none }
+
   micros = (try parsed.moment()).micros()
   if micros % 1m.micros() != 0 or parsed.extra_nanos != 0 { return none }
 

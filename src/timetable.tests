@@ -19,7 +19,8 @@ test "a flight keeps its local date, and its instant allows for the offset" {
 }
 
 test "a time has to be in the years 0 to 9999, in UTC" {
-  timetable = read_lines("arrival,BA,1,5,0000-01-01T00:00Z\ndeparture,BA,1,5,9999-12-31T23:59Z")
+  timetable =
+    read_lines("arrival,BA,1,5,0000-01-01T00:00+00:00\ndeparture,BA,1,5,9999-12-31T23:59+00:00")
   expect timetable.arrivals[0].at < 0 < timetable.departures[0].at
   beyond = each("0000-01-01T00:00+14:00", "9999-12-31T23:59-12:00")
   expect read_lines("arrival,BA,1,5,{beyond}") fails Mistake { line: 2, .. }
@@ -34,12 +35,12 @@ test "the midnight that ends a day has the next day's date, if there is one" {
 
 test "other columns are ignored" {
   expect parse(
-    "gate,time,terminal,flight,airline,direction\nA1,2027-06-01T09:00Z,5,1,BA,arrival"
+    "gate,time,terminal,flight,airline,direction\nA1,2027-06-01T09:00+00:00,5,1,BA,arrival"
   ).arrivals.size == 1
 }
 
 test "only a column that's ignored may be repeated" {
-  flight = "arrival,BA,1,5,2027-06-01T09:00Z,A1,A2"
+  flight = "arrival,BA,1,5,2027-06-01T09:00+00:00,A1,A2"
   expect parse("{columns.join(",")},gate,gate\n{flight}").arrivals.size == 1
   expect parse("{columns.join(",")},gate,terminal\n{flight}") fails Mistake { line: 1, .. }
 }
@@ -48,8 +49,8 @@ test "a time needs an offset and a whole minute" {
   written = each(
     "2027-06-01T08:30",
     "2027-06-01",
-    "2027-06-01T08:30:30Z",
-    "2027-06-01T08:30:00.0000001Z",
+    "2027-06-01T08:30:30+00:00",
+    "2027-06-01T08:30:00.0000001+00:00",
     "08:30",
   )
   expect read_lines("arrival,BA,1,5,{written}") fails Mistake { line: 2, .. }
@@ -57,7 +58,7 @@ test "a time needs an offset and a whole minute" {
 
 test "a flight needs all of its cells" {
   start = each("transit,BA,1,5", "arrival,,1,5", "arrival,BA,0,5", "arrival,BA,1,")
-  expect read_lines("{start},2027-06-01T08:30Z") fails Mistake { line: 2, .. }
+  expect read_lines("{start},2027-06-01T08:30+00:00") fails Mistake { line: 2, .. }
 }
 
 type MinuteOfDay = Int where 0 <= it < 24 * 60
