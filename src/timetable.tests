@@ -56,6 +56,10 @@ test "a time needs an offset and a whole minute" {
   expect read_lines("arrival,BA,1,5,{written}") fails Mistake { line: 2, .. }
 }
 
+test "the minutes of a mistyped time aren't taken for its offset" {
+  expect read_lines("arrival,BA,1,5,2027-06-01 08-15") fails Mistake { line: 2, .. }
+}
+
 test "a flight needs all of its cells" {
   start = each("transit,BA,1,5", "arrival,,1,5", "arrival,BA,0,5", "arrival,BA,1,")
   expect read_lines("{start},2027-06-01T08:30+00:00") fails Mistake { line: 2, .. }
