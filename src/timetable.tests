@@ -100,3 +100,16 @@ test "however a time is written, it's read as the airport's own or refused" (
     }
   }
 }
+
+test "a time with no offset is refused, however it's punctuated" (day: u16, minute: MinuteOfDay) {
+  marks: [Str] = ["", ":", ".", "-", "+", " ", " -", "T", "t"]
+  (hh, mm) = ((minute / 60).zero_pad(2), (minute % 60).zero_pad(2))
+  for date in [date_text(day), date_text(day).replace("-", "")] {
+    for lead in marks {
+      for between in marks {
+        expect read_time("{date}{lead}{hh}{between}{mm}") is none
+        expect read_time("{date}{lead}{hh}{between}{mm}{between}00") is none
+      }
+    }
+  }
+}
