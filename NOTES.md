@@ -23,7 +23,7 @@ SPEC.md leaves these open. Each has the answer that the program gives today.
 - A row names its flights or dates if it fills in the cell, even with 1-9999. Giving just one of the two dates counts as naming the dates.
 - An example uses the lowest flight numbers of the free range that was found, on its day nearest to 2027-01-01. Its flights needn't be in any timetable. If the table uses the code OTHER, the stand-in is OTHER2, and so on.
 - Terminals and airlines are ASCII letters and digits, in either case. Apart from that they have to be spelled alike in both files, so T5 isn't 5.
-- Flight numbers are from 1 to 9999, with no letter after them. Times are whole minutes, in the years 0 to 9999, both locally and in UTC. 24:00 has the next day's date.
+- Flight numbers are from 1 to 9999, with no letter after them. Times are whole minutes, in the years 0 to 9999, both locally and in UTC. 24:00 has the next day's date. The minutes have to be written, even if they're 00.
 - A CSV file's columns may be in any order. An unknown one is refused in the table, where it could be a condition, and ignored in the timetable. Spaces around a cell and rows of empty cells are ignored. Any other row needs a cell for each column, and a column that's used can't be repeated.
 - In the order's file, blank lines and anything after a # are ignored.
 - The first mistake in a file stops the command, and nothing is printed but the message.

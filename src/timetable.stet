@@ -49,12 +49,18 @@ fn read_flight(cells: Cells) -> Flight {
   Flight { leg, local, at }
 }
 
+const after_date = ascii_set("Tt ")
+
 fn parse_time(text: Str) -> (zone.LocalTime, Instant)? {
   parsed = try zone.parse_iso8601(text)
   (stamp, _tags) = text.cut('[')
 
   // Z and -00:00 give the instant, but don't say what the airport's clock showed (RFC 9557).
   if parsed.offset == 0 and not stamp.has('+') { return none }
+
+  // ISO 8601 lets the minutes be left out, which would make 08-15 mean 08:00 at an offset of -15.
+  clock = try stamp.split_in(after_date).get(1)
+  if clock.get(2) is not some(':' | '0'..='9') { return none }
 
   micros = (try parsed.moment()).micros()
   if micros % 1m.micros() != 0 or parsed.extra_nanos != 0 { return none }

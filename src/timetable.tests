@@ -60,6 +60,13 @@ test "the minutes of a mistyped time aren't taken for its offset" {
   expect read_lines("arrival,BA,1,5,2027-06-01 08-15") fails Mistake { line: 2, .. }
 }
 
+test "ISO 8601's other forms of a time with its minutes are read" {
+  written =
+    each("20270601T0815+0100", "2027-06-01t08:15+01", "2027-152 08:15 +01", "2027-W22-2T08:15+01")
+  expect read_lines("arrival,BA,1,5,{written}")
+    == read_lines("arrival,BA,1,5,2027-06-01T08:15+01:00")
+}
+
 test "a flight needs all of its cells" {
   start = each("transit,BA,1,5", "arrival,,1,5", "arrival,BA,0,5", "arrival,BA,1,")
   expect read_lines("{start},2027-06-01T08:30+00:00") fails Mistake { line: 2, .. }
