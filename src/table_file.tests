@@ -38,6 +38,19 @@ test "a spreadsheet's export is read" {
   expect rows_in(text) == [Row { name: "a, b", minutes: 90 }]
 }
 
+test "spaces around a cell are ignored, even if it's quoted" {
+  (left, right) = (each("", " ", "\t"), each("", " ", "\t"))
+  lines = [header(), "standard,,,,,,,,,90", ",,", "x,5,BA,1-9,,,,2027-01-01,,45"]
+  padded = lines.map(line => line.split(',').map(cell => "{left}\"{cell}\"{right}").join(","))
+  expect rows_in("{each("", "\u{feff}")}{padded.join("\r\n")}") == rows_in(lines.join("\n"))
+}
+
+test "a stray quote is refused" {
+  expect refusal("x,5 \"A\",,,,,,,,5") == "an unquoted cell contains a quote"
+  expect refusal("x,\"5\" A,,,,,,,,5") == "there's text after a cell's closing quote"
+  expect refusal("x, \"5,,,,,,,,5") != "accepted"
+}
+
 test "a row of empty cells is ignored, whatever its length and wherever it is" {
   empty = each("", "  ", ",,", " , ", ",,,,,,,,,", ",,,,,,,,,,,,")
   expect rows_in("{empty}\n{header()}\n{empty}\nx,,,,,,,,,90\n{empty}\n")
