@@ -34,7 +34,8 @@ pub fn read_csv(
   handle: fn(Cells) fails Mistake,
 ) {
   {
-    var reader = csv.reader(text, ',')
+    trimmed = csv.repair(text, ',', csv.Leniency { trim_around_quotes: true })
+    var reader = csv.reader(trimmed, ',')
     names = if next_row(edit reader) {
       reader.row.map(name => name.trim().lower_ascii())
     } else {
