@@ -39,6 +39,14 @@ test "other columns are ignored" {
   ).arrivals.size == 1
 }
 
+test "ditto marks in a column that's ignored don't swallow a flight" {
+  expect parse("""
+    direction,airline,flight,terminal,time,note
+    arrival,AA,100,3,2027-08-20T07:30+01:00,"
+    departure,BA,175,5,2027-08-20T09:00+01:00,"
+    """) fails Mistake { line: 2, .. }
+}
+
 test "only a column that's ignored may be repeated" {
   flight = "arrival,BA,1,5,2027-06-01T09:00+00:00,A1,A2"
   expect parse("{columns.join(",")},gate,gate\n{flight}").arrivals.size == 1
