@@ -128,3 +128,32 @@ test "a time with no offset is refused, however it's punctuated" (day: u16, minu
     }
   }
 }
+
+table Note   | written: Str                | is_stray: Bool {
+  empty      | ""                          | false
+  plain      | "daily"                     | false
+  quoted     | "\"Mon, Tue, \"\"Wed\"\"\"" | false
+  two_lines  | "\"daily,\nin summer\""     | false
+  ditto      | "\""                        | true
+  spaced     | " \" "                      | true
+  only_opens | "\"daily"                   | true
+  only_ends  | "daily\""                   | true
+}
+
+test "whatever the notes hold, every flight is read or the file is refused" (notes: [Note; 4]) {
+  rows = [columns.join(",")] + [1, 2, 3].map(number => "arrival,BA,{number},5,2027-06-01T09:00+01")
+  note_at = each(0..=columns.size)
+  var text = ""
+  for at, row in rows {
+    var cells = row.split(',').list()
+    cells.insert(note_at, notes[at].written)
+    text.add("{cells.join(",")}\n")
+  }
+
+  timetable = parse(text) catch _ {
+    expect notes.any(note => note.is_stray)
+    return
+  }
+
+  expect timetable.arrivals.map(flight => "{flight.leg}") == ["BA-1@5", "BA-2@5", "BA-3@5"]
+}
