@@ -25,6 +25,7 @@ SPEC.md leaves these open. Each has the answer that the program gives today.
 - Terminals and airlines are ASCII letters and digits, in either case. Apart from that they have to be spelled alike in both files, so T5 isn't 5.
 - Flight numbers are from 1 to 9999, with no letter after them. Times are whole minutes, in the years 0 to 9999, both locally and in UTC. 24:00 has the next day's date. The minutes have to be written, even if they're 00.
 - A CSV file's columns may be in any order. An unknown one is refused in the table, where it could be a condition, and ignored in the timetable. Spaces around a cell and rows of empty cells are ignored. Any other row needs a cell for each column, and a column that's used can't be repeated.
+- Files are UTF-8. A quoted cell that has a line break and as many commas as a whole row is refused, even in a column that's ignored, since stray quotes may have swallowed a row.
 - In the order's file, blank lines and anything after a # are ignored.
 - The first mistake in a file stops the command, and nothing is printed but the message.
 - Concealed exceptions are listed in the table's order, ties by name, and connections by the time of arrival and then of departure. Connections with the same two times keep the timetable's order. A flight that's in the timetable twice has its connections listed twice.

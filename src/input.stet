@@ -71,6 +71,11 @@ pub fn read_csv(
 // Skips rows of empty cells, which spreadsheets often save, however many cells they have.
 fn next_row(edit reader: csv.Reader) -> Bool {
   while reader.next() {
+    // Two stray quotes make one cell of all that's between them, including a row's worth of commas.
+    if reader.row.any(cell => cell.has('\n') and cell.count(",") >= reader.row.size - 1) {
+      fail Mistake { line: reader.line, message: "a quoted cell seems to run on into the next row" }
+    }
+
     if not reader.row.all(cell => cell.is_blank()) { return true }
   }
 
