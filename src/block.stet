@@ -35,6 +35,15 @@ fn length(span: Span) -> Int { span.last - span.first + 1 }
 
 fn Block.volume(self) -> Int { length(@arrivals) * length(@departures) * length(@days) }
 
+// Unlike `volume`, this can't overflow.
+spec fn point_count(block: Block) -> Int {
+  claim result >= 1
+
+  (block.arrivals.last - block.arrivals.first + 1)
+    * (block.departures.last - block.departures.first + 1)
+    * (block.days.last - block.days.first + 1)
+}
+
 // Cuts the span in two at an end of `cover`, which has some of it but not all.
 fn cut(span: Span, cover: Span) -> (Span, Span) {
   require span.overlaps(cover) and not span.is_within(cover)
@@ -48,6 +57,7 @@ fn Block.cut_by(self, cover: Block) -> (Block, Block) {
   require @overlaps(cover) and not @is_within(cover)
 
   claim result.0.is_within(self) and result.1.is_within(self)
+  claim point_count(result.0) + point_count(result.1) == point_count(self)
   claim every point: Point {
     if @has(point) { result.0.has(point) or result.1.has(point) }
   }
@@ -63,6 +73,9 @@ fn Block.cut_by(self, cover: Block) -> (Block, Block) {
     (Block { ..self, days: low }, Block { ..self, days: high })
   }
 }
+
+// The most pieces that cutting a block again and again can make, counting the block itself.
+spec fn most_pieces(block: Block) -> Int { 2 * point_count(block) - 1 }
 
 pub spec fn is_in_any(point: Point, blocks: [Block]) -> Bool {
   any block in blocks { block.has(point) }
@@ -80,8 +93,11 @@ pub fn Block.find_gap(self, covers: [Block]) -> Block? {
     }
   }
 
+  claim terminates
+
   var pending: List<Block> = [self]
   while pending.pop() is some(piece) {
+    decreases pending.sum(part => most_pieces(part))
     invariant every part in pending { part.is_within(self) }
     invariant every point: Point {
       if @has(point) { is_in_any(point, covers) or is_in_any(point, pending) }
