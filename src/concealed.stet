@@ -24,9 +24,16 @@ spec fn lists(examples: [Concealed], old_at: Int, new_at: Int) -> Bool {
   any example in examples { example.old_at == old_at and example.new_at == new_at }
 }
 
+// They're in the table's order, so no pair of rows comes twice.
+spec fn in_order(examples: [Concealed]) -> Bool {
+  every at in 1..examples.size {
+    (examples[at - 1].new_at, examples[at - 1].old_at) < (examples[at].new_at, examples[at].old_at)
+  }
+}
+
 // Returns one example for each exception and each row that concealed it.
 pub fn find_all(times: MinimumTimes) -> List<Concealed> {
-  claim all_real(times, result)
+  claim all_real(times, result) and in_order(result)
   claim every old_at: Int, new_at: Int, journey: Journey {
     if conceals(times, old_at, new_at, journey) { lists(result, old_at, new_at) }
   }
@@ -34,6 +41,7 @@ pub fn find_all(times: MinimumTimes) -> List<Concealed> {
   spare = overlap.spare_code(times.rows)
   var examples = List<Concealed>()
   for new_at in 0..times.rows.size {
+    invariant every example in examples { example.new_at < new_at }
     invariant every old_at: Int, done: Int, journey: Journey {
       if done < new_at and conceals(times, old_at, done, journey) { lists(examples, old_at, done) }
     }
@@ -47,7 +55,8 @@ pub fn find_all(times: MinimumTimes) -> List<Concealed> {
 fn find_for(times: MinimumTimes, new_at: Size, spare: Code) -> List<Concealed> {
   proved require new_at < times.rows.size and every row in times.rows { not mentions(row, spare) }
 
-  claim all_real(times, result)
+  claim all_real(times, result) and in_order(result)
+  claim every example in result { example.new_at == new_at }
   claim every old_at: Int, journey: Journey {
     if conceals(times, old_at, new_at, journey) { lists(result, old_at, new_at) }
   }
@@ -55,6 +64,10 @@ fn find_for(times: MinimumTimes, new_at: Size, spare: Code) -> List<Concealed> {
   nearby = overlap.neighbors(times.rows, times.rows[new_at])
   var examples = List<Concealed>()
   for done, old_at in nearby {
+    invariant every example in examples {
+      every step in done..nearby.size { example.old_at < nearby[step] }
+    }
+
     invariant every step in 0..done {
       every journey: Journey {
         if conceals(times, nearby[step], new_at, journey) { lists(examples, nearby[step], new_at) }

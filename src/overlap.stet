@@ -58,6 +58,10 @@ pub fn rows_overlap(a: Row, b: Row) -> Bool {
 // Returns the positions of the rows that overlap `row`, in order.
 pub fn neighbors(rows: [Row], row: Row) -> List<Size> {
   claim every at in result { at < rows.size and rows_overlap(rows[at], row) }
+  claim every later in 0..result.size {
+    every at in 0..later { result[at] < result[later] }
+  }
+
   claim every at in 0..rows.size {
     if rows_overlap(rows[at], row) { result.has(at) }
   }

@@ -37,6 +37,13 @@ spec fn lists(ties: [Tie], longer_at: Int, shorter_at: Int) -> Bool {
   any tie in ties { tie.longer_at == longer_at and tie.shorter_at == shorter_at }
 }
 
+// They're in the table's order, so no pair of rows comes twice.
+spec fn in_order(ties: [Tie]) -> Bool {
+  every at in 1..ties.size {
+    (ties[at - 1].longer_at, ties[at - 1].shorter_at) < (ties[at].longer_at, ties[at].shorter_at)
+  }
+}
+
 // Returns the rows that tie with the one that applies to this journey, in order of name.
 pub fn find_on(times: MinimumTimes, journey: Journey) -> List<Row> {
   spec applied = times.rows[times.find(journey)]
@@ -56,6 +63,7 @@ pub fn find_on(times: MinimumTimes, journey: Journey) -> List<Row> {
 
 pub fn find_all(times: MinimumTimes) -> List<Tie> {
   claim every tie in result { is_real(times, tie) }
+  claim in_order(result)
   claim every longer_at: Int, shorter_at: Int {
     if are_tied(times.rows, longer_at, shorter_at) { lists(result, longer_at, shorter_at) }
   }
@@ -63,6 +71,7 @@ pub fn find_all(times: MinimumTimes) -> List<Tie> {
   spare = overlap.spare_code(times.rows)
   var ties = List<Tie>()
   for longer_at in 0..times.rows.size {
+    invariant every tie in ties { tie.longer_at < longer_at }
     invariant every done: Int, shorter_at: Int {
       if done < longer_at and are_tied(times.rows, done, shorter_at) {
         lists(ties, done, shorter_at)
@@ -80,6 +89,7 @@ fn find_for(times: MinimumTimes, longer_at: Size, spare: Code) -> List<Tie> {
     and every row in times.rows { not mentions(row, spare) }
 
   claim every tie in result { is_real(times, tie) }
+  claim in_order(result) and every tie in result { tie.longer_at == longer_at }
   claim every shorter_at: Int {
     if are_tied(times.rows, longer_at, shorter_at) { lists(result, longer_at, shorter_at) }
   }
@@ -89,6 +99,10 @@ fn find_for(times: MinimumTimes, longer_at: Size, spare: Code) -> List<Tie> {
   rivals = nearby.map(at => times.rows[at]).filter(row => times.beats(row, longer))
   var ties = List<Tie>()
   for done, shorter_at in nearby {
+    invariant every tie in ties {
+      every step in done..nearby.size { tie.shorter_at < nearby[step] }
+    }
+
     invariant every at in nearby[..done] {
       if are_tied(times.rows, longer_at, at) { lists(ties, longer_at, at) }
     }
