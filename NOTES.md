@@ -3,9 +3,12 @@
 ## Open questions
 SPEC.md leaves these open. Each has the answer that the program gives today.
 - **Is a narrower range more specific?** No. A row names a field or it doesn't, so flights 100-109 and flights 100-199 are equally specific. If they disagree, that's reported and the longer time applies.
+- **Should a range that covers everything make a row more specific?** It does. With the example's order, a row that only says departure flights 1-9999 beats every row that doesn't name those flights, even if its time is shorter, and no tie is reported. It could count as an empty cell instead.
 - **Which date does an overnight connection have?** The local date of its arrival.
 - **Can a row that names many fields beat one that names a more important field?** No. The first field in the order that only one of them names decides.
 - **Which pairs of flights are connections?** Every arrival with every departure at or after it. The timetable has no routes or aircraft, so a flight back to where the passenger came from counts too.
+- **Should a timetable in UTC be accepted?** No, since the program isn't told the airport's time zone. Times that end in Z or -00:00 are refused. But UTC that's written as +00:00 can't be told from local time, and can get the wrong date's rows. Naming the zone would settle both.
+- **Should a terminal or an airline that only one of the files has be reported?** It isn't. So if the table says 5 and the timetable says T5, `compare` may find no changes, with no warning. ANY or ALL in the table is just another code.
 
 ## Rules that must always hold
 1. My connection gets the time of the most specific row that covers it, by the declared order. An exception is never buried under a more general row.

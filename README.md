@@ -36,6 +36,7 @@ Build it with `stet build`, which needs a C compiler. That writes tmp/main, and 
 | 0 | It has answered, even if it reports ties. |
 | 2 | An argument or a file is bad, or main.foreign is missing. Nothing is printed but the message. |
 | 3 | Its output is incomplete, as when the disk is full. Don't use what was written. |
+| 101 | It stopped because of a bug, or because the C code's process was lost. |
 | 141 | Whatever was reading its output stopped early, as `head` does. |
 
 ## The files
@@ -44,21 +45,23 @@ Build it with `stet build`, which needs a C compiler. That writes tmp/main, and 
 - **The timetable** ([example](example/timetable.csv)) is CSV, with a row for each arrival and departure. A time is the airport's local time, with its offset from UTC. One that ends in `Z` or `-00:00` is refused, since it doesn't give the local date. Where the airport's clocks do show UTC, write `+00:00`.
 
 ## What's proved
-These hold for every table, order, journey and timetable, once they've been read. The proofs stop at the answers that src/report.stet is given to print.
+These hold for every table, order, journey and timetable, once they've been read. The proofs stop at the answers that src/report.stet is given to print. They're about the answers that are given, and don't rule out stopping without one.
 - A row covers a journey just when the journey fits each cell that's filled in, and it names just those fields.
 - Every journey has a row that applies. It covers the journey, and no row that covers it is more specific. Whatever order is declared, an exception never loses to a row that names only some of its fields.
 - Among equally specific rows, the longest time applies.
 - Shuffling the table changes neither the new time nor the name of the row that gives it.
 - The ties for `lookup` are just the rows that cover the journey, are as specific as the one that applies, and give another time. That time is always shorter, and they come in order of name.
-- The ties for `journeys` and `compare` are just the pairs of equally specific rows that share a journey and give different times. A tie's example is a journey that both rows cover and that the longer one applies to. It has none only if there's no such journey.
-- If any journey's first matching row has a different time from the row that applies, that pair of rows gets an example. Every example is such a journey.
+- The ties for `journeys` and `compare` are just the pairs of equally specific rows that share a journey and give different times, once each. A tie's example is a journey that both rows cover and that the longer one applies to. It has none only if there's no such journey.
+- If any journey's first matching row has a different time from the row that applies, that pair of rows gets just one example. Every example is such a journey.
+- The search among flight numbers and dates for an example always ends.
 - **As long as the C code returns the first matching row,** `compare` finds every connection that one lookup allows and the other doesn't, once each, and no other. Each has the right gap and the right old and new times. It becomes possible just when its gap is at least the new time and less than the old, and too tight in the opposite case, so exactly the required minutes are enough. This proof stops at `pass_on`, the one line that hands each connection to the report.
 
 ## What's only tested
 - That the C code returns the first matching row.
 - Reading the files, which includes turning a local time and its offset into a date and an instant.
 - That a report prints all that was found, with the right words and counts and in the right order, and the exit codes.
-- Which of the possible journeys is chosen as an example.
+- Which of the possible journeys is chosen as an example, and which row is named if equally specific ones give the same time.
+- That each command as a whole finishes, and doesn't crash.
 
 The tests compare each command's whole output with a plain model's, on generated files with values from the ends of every range. test/large.py checks the built program against a separate Python version on 2,000 rows, and tries a month of flights and a table of 70,000 rows.
 
@@ -66,4 +69,6 @@ The tests compare each command's whole output with a plain model's, on generated
 A file is refused unless the table has a standard row and unique names, the order has each field once, and every cell is in range. If the C code finds no row, or one beyond the table, the program stops with exit code 101. Its answer isn't checked further.
 
 ## Speed
-This was measured by hand, and no test checks it. With 2,000 rows, `journeys` takes under a second, and `compare` five to ten seconds for a month of 1,300 flights a day. The time grows faster than the table does, most of all if many rows overlap.
+This was measured by hand, and no test checks it. With 2,000 rows that mostly name both airlines, `journeys` takes under a second, and `compare` five to ten seconds for a month of 1,300 flights a day. Two things make it much slower.
+- **Many rows that overlap.** `journeys` takes 4 seconds for 2,000 rows that each name just one of the two flights, and 14 seconds for 1,000 rows that nearly all tie with each other.
+- **One very long time,** such as 9999 for "no connection". `compare` looks up every departure within the longest time that could apply to an arrival, even if no departure fits that row. A month that takes 1.5 seconds when the longest is 120 minutes takes 8 seconds with 999, and over two minutes with 9999.
