@@ -64,6 +64,7 @@ fn find_for(times: MinimumTimes, new_at: Size, spare: Code) -> List<Concealed> {
   nearby = overlap.neighbors(times.rows, times.rows[new_at])
   var examples = List<Concealed>()
   for done, old_at in nearby {
+    // The rows that are left all come later, so adding an example keeps the order.
     invariant every example in examples {
       every step in done..nearby.size { example.old_at < nearby[step] }
     }

@@ -103,6 +103,7 @@ fn find_for(times: MinimumTimes, longer_at: Size, spare: Code) -> List<Tie> {
       every step in done..nearby.size { tie.shorter_at < nearby[step] }
     }
 
+    // No tie with the rows so far has been missed.
     invariant every at in nearby[..done] {
       if are_tied(times.rows, longer_at, at) { lists(ties, longer_at, at) }
     }
