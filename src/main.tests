@@ -78,9 +78,86 @@ test "compare lists what changes, and allows exactly the required time" with sce
   })
 }
 
-fn compared(flights: Str) -> Text {
+fn write_table(rows: Str) { write_file("table", "{example_table.lines()[0]}\n{rows}") }
+
+fn write_timetable(flights: Str) {
   write_file("timetable", "direction,airline,flight,terminal,time\n{flights}")
+}
+
+fn compared(flights: Str) -> Text {
+  write_timetable(flights)
   run_command("compare table order timetable").stdout
+}
+
+test "compare begins with the codes that only one file has" with scenarios {
+  with_example(() => {
+    expect compared("""
+      arrival,AA,100,T3,2027-08-20T07:30+01:00
+      arrival,BA,1403,T5,2027-08-20T08:00+01:00
+      departure,BA,117,T5,2027-08-20T08:45+01:00
+      departure,BA,175,T5,2027-08-20T09:00+01:00
+      """)
+        .lines()
+      == [
+        "Codes that only one file has: 4",
+        "  terminal 3 is only in the table",
+        "  terminal 5 is only in the table",
+        "  terminal T3 is only in the timetable",
+        "  terminal T5 is only in the timetable",
+        "Now possible: 0",
+        "Now too tight: 0",
+        "Equally specific rows that disagree: 1",
+        "  120 min (summer-works) over 105 min (train-closed), as on 2027-08-15 OTHER-1@3 OTHER-1@5",
+      ]
+  })
+}
+
+test "a code counts on either side and in either case, and terminals come first" with scenarios {
+  with_example(() => {
+    write_table("""
+      within-2e,2e,,,2e,,,,,60
+      from-9,9,,,,,,,,90
+      to-4,,,,4,,,,,80
+      shuttle,2e,af,,2e,af,,,,45
+      wild,,any,,,any,,,,50
+      standard,,,,,,,,,75
+      """)
+    write_timetable("""
+      arrival,AF,10,2E,2027-03-01T08:00+01:00
+      arrival,KL,11,4,2027-03-01T12:00+01:00
+      departure,AF,20,2E,2027-03-01T08:45+01:00
+      departure,AF,21,2f,2027-03-01T08:50+01:00
+      departure,AF,22,10,2027-03-01T08:55+01:00
+      """)
+    expect run_command("compare table order timetable") == printed("""
+      Codes that only one file has: 4
+        terminal 10 is only in the timetable
+        terminal 2F is only in the timetable
+        terminal 9 is only in the table
+        airline ANY is only in the table
+      Now possible: 1
+        2027-03-01 AF-10@2E AF-20@2E, 08:00 to 08:45 (45 min): old 60 min (within-2e), new 45 min (shuttle)
+      Now too tight: 0
+      Equally specific rows that disagree: 0
+      """)
+  })
+}
+
+test "the timetable's terminals aren't listed if the table names none" with scenarios {
+  with_example(() => {
+    write_table("standard,,,,,,,,,75\nba,,BA,,,BA,,,,45")
+    write_timetable("""
+      arrival,BA,1,1,2027-03-01T08:00+00:00
+      departure,BA,2,1,2027-03-01T08:45+00:00
+      departure,VS,3,2,2027-03-01T08:45+00:00
+      """)
+    expect run_command("compare table order timetable") == printed("""
+      Now possible: 1
+        2027-03-01 BA-1@1 BA-2@1, 08:00 to 08:45 (45 min): old 75 min (standard), new 45 min (ba)
+      Now too tight: 0
+      Equally specific rows that disagree: 0
+      """)
+  })
 }
 
 test "an overnight connection has the date of its arrival" with scenarios {
