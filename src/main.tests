@@ -239,6 +239,16 @@ test "each command prints what the model does, up to the ends of every range" (s
   })
 }
 
+test "compare prints what the model does, whichever codes each file has" (seed: u16, change: u16)
+    with scenarios {
+  world = WideWorld(seed).mismatched(change)
+  scenarios.run(main, autostart: false, () => {
+    for (name, text) in world.files() { write_file(name, text) }
+    expect run_command("compare table order timetable")
+      == CommandResult { stdout: model_comparison(world) }
+  })
+}
+
 test "a mistake is reported with its file and line" with scenarios {
   with_example(() => {
     journey = "2027-03-01 BA-1@5 BA-2@5"

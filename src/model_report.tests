@@ -58,6 +58,32 @@ pub fn model_journeys(times: MinimumTimes) -> Text {
   model_section("Concealed by the old order", lines) + model_ties(times)
 }
 
+fn model_codes(world: WideWorld) -> Text {
+  sides = world.times.rows.flat_map(row => [row.arrival, row.departure])
+  legs = (world.arrivals + world.departures).map(flight => flight.leg)
+  var terminals = List<Text>(), airlines = List<Text>()
+  for side in sides {
+    if side.terminal is some(code) and not legs.any(leg => leg.terminal == code) {
+      terminals.push_unique("terminal {code} is only in the table")
+    }
+
+    if side.airline is some(code) and not legs.any(leg => leg.airline == code) {
+      airlines.push_unique("airline {code} is only in the table")
+    }
+  }
+
+  named = sides.filter_map(side => side.terminal)
+  for leg in legs {
+    if not named.is_empty() and not named.has(leg.terminal) {
+      terminals.push_unique("terminal {leg.terminal} is only in the timetable")
+    }
+  }
+
+  // A space sorts before any letter or digit, so the lines sort as their codes do.
+  lines = terminals.sorted() + airlines.sorted()
+  if lines.is_empty() { "" } else { model_section("Codes that only one file has", lines) }
+}
+
 pub fn model_comparison(world: WideWorld) -> Text {
   var pairs =
     world.arrivals.flat_map(arrival => world.departures.map(departure => (arrival, departure)))
@@ -74,7 +100,8 @@ pub fn model_comparison(world: WideWorld) -> Text {
     if is_allowed { possible.push(line) } else { too_tight.push(line) }
   }
 
-  model_section("Now possible", possible)
+  model_codes(world)
+    + model_section("Now possible", possible)
     + model_section("Now too tight", too_tight)
     + model_ties(world.times)
 }

@@ -116,6 +116,24 @@ pub fn WideWorld.new(seed: u16) -> WideWorld {
   }
 }
 
+// Keeps up to three flights each way and respells some of their codes, so that each file has codes
+// that the other lacks, or has only on the other side or as the other kind.
+pub fn WideWorld.mismatched(self, seed: u16) -> WideWorld {
+  var rng = random.new(seed)
+  WideWorld {
+    ..self,
+    arrivals: @arrivals.first_items(rng.below(4)).map(flight => flight.respelled(edit rng)),
+    departures: @departures.first_items(rng.below(4)).map(flight => flight.respelled(edit rng)),
+  }
+}
+
+fn WideFlight.respelled(self, edit rng: Rng) -> WideFlight {
+  var leg = @leg
+  if rng.below(2) == 0 { leg.airline = pick(edit rng, odd_codes) }
+  if rng.below(2) == 0 { leg.terminal = pick(edit rng, odd_codes) }
+  WideFlight { ..self, leg }
+}
+
 fn hours_and_minutes(minutes: Int) -> Text {
   "{(minutes / 60).zero_pad(2)}:{(minutes % 60).zero_pad(2)}"
 }
