@@ -8,7 +8,6 @@ SPEC.md leaves these open. Each has the answer that the program gives today.
 - **Can a row that names many fields beat one that names a more important field?** No. The first field in the order that only one of them names decides.
 - **Which pairs of flights are connections?** Every arrival with every departure at or after it. The timetable has no routes or aircraft, so a flight back to where the passenger came from counts too.
 - **Should a timetable in UTC be accepted?** No, since the program isn't told the airport's time zone. Times that end in Z or -00:00 are refused. But UTC that's written as +00:00 can't be told from local time, and can get the wrong date's rows. Naming the zone would settle both.
-- **Should a terminal or an airline that only one of the files has be reported?** It isn't. So if the table says 5 and the timetable says T5, `compare` may find no changes, with no warning. ANY or ALL in the table is just another code.
 
 ## Rules that must always hold
 1. My connection gets the time of the most specific row that covers it, by the declared order. An exception is never buried under a more general row.
@@ -18,6 +17,7 @@ SPEC.md leaves these open. Each has the answer that the program gives today.
 5. Every exception whose time the old order concealed gets an example journey, and the example really shows it.
 6. The comparison lists every connection that becomes possible or too tight, and no other.
 7. The old answer is the C lookup's: the first row that matches.
+8. If the table names a terminal or an airline that no flight has, `compare` tells me.
 
 ## Other rules
 - If equally specific rows give the same time, that isn't reported, and the one whose name sorts first is shown.
@@ -25,7 +25,8 @@ SPEC.md leaves these open. Each has the answer that the program gives today.
 - `journeys` and `compare` report every tie in the table, even one that other rows settle or that no flight meets. `lookup` reports just the rows that tie with the one that applies.
 - A row names its flights or dates if it fills in the cell, even with 1-9999. Giving just one of the two dates counts as naming the dates.
 - An example uses the lowest flight numbers of the free range that was found, on its day nearest to 2027-01-01. Its flights needn't be in any timetable. If the table uses the code OTHER, the stand-in is OTHER2, and so on.
-- Terminals and airlines are ASCII letters and digits, in either case. Apart from that they have to be spelled alike in both files, so T5 isn't 5.
+- Terminals and airlines are ASCII letters and digits, in either case. Apart from that they have to be spelled alike in both files, so T5 isn't 5. ANY or ALL in the table is just another code.
+- In `compare`'s warning, a file has a code if it's on either side, arrival or departure. Each is listed once, in capitals, with terminals before airlines and each kind in ASCII order. The section is left out if it would be empty.
 - Flight numbers are from 1 to 9999, with no letter after them. Times are whole minutes, in the years 0 to 9999, both locally and in UTC. 24:00 has the next day's date. The minutes have to be written, even if they're 00.
 - A CSV file's columns may be in any order. An unknown one is refused in the table, where it could be a condition, and ignored in the timetable. Spaces around a cell and rows of empty cells are ignored. Any other row needs a cell for each column, and a column that's used can't be repeated.
 - Files are UTF-8. A quoted cell that has a line break and as many commas as a whole row is refused, even in a column that's ignored, since stray quotes may have swallowed a row.

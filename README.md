@@ -31,9 +31,19 @@ Build it with `stet build`, which needs a C compiler. That writes tmp/main, and 
     Equally specific rows that disagree: 1
       120 min (summer-works) over 105 min (train-closed), as on 2027-08-15 OTHER-1@3 OTHER-1@5
 
+If the two files spell a code differently, its rows cover no flight, so `compare` begins with a warning. With T3 and T5 in the example's timetable, that's:
+
+    Codes that only one file has: 4
+      terminal 3 is only in the table
+      terminal 5 is only in the table
+      terminal T3 is only in the timetable
+      terminal T5 is only in the timetable
+
+It lists the terminals and airlines that the table names and no flight has. It also lists the terminals that only the timetable has, unless the table names no terminal at all. An airline that's only in the timetable isn't listed, as most have no exceptions.
+
 | Exit code | Meaning |
 |-|-|
-| 0 | It has answered, even if it reports ties. |
+| 0 | It has answered, even if it reports ties, or codes that only one file has. |
 | 2 | An argument or a file is bad, or main.foreign is missing. Nothing is printed but the message. |
 | 3 | Its output is incomplete, as when the disk is full. Don't use what was written. |
 | 101 | It stopped because of a bug, or because the C code's process was lost. |
@@ -54,6 +64,7 @@ These hold for every table, order, journey and timetable, once they've been read
 - The ties for `journeys` and `compare` are just the pairs of equally specific rows that share a journey and give different times, once each. A tie's example is a journey that both rows cover and that the longer one applies to. It has none only if there's no such journey.
 - If any journey's first matching row has a different time from the row that applies, that pair of rows gets just one example. Every example is such a journey.
 - The search among flight numbers and dates for an example always ends.
+- `compare` finds each terminal and airline that the table names and no flight has, and each terminal that a flight has and the table doesn't name, unless the table names none. It finds no other codes, and those of each kind come once each, in ASCII order.
 - **As long as the C code returns the first matching row,** `compare` finds every connection that one lookup allows and the other doesn't, once each, and no other. Each has the right gap and the right old and new times. It becomes possible just when its gap is at least the new time and less than the old, and too tight in the opposite case, so exactly the required minutes are enough. This proof stops at `pass_on`, the one line that hands each connection to the report.
 
 ## What's only tested

@@ -195,7 +195,9 @@ test "connections are listed by the time of arrival, and then of departure" with
       arrival,BA,1401,5,2027-08-20T08:00+01:00
       arrival,BA,1400,5,2027-08-20T08:00+01:00
       """)
-    expect listed.lines()[..6].map(line => "{line.cut('(').0.trim()}") == [
+    expect listed.lines()[..8].map(line => "{line.cut('(').0.trim()}") == [
+      "Codes that only one file has: 1",
+      "terminal 3 is only in the table",
       "Now possible: 5",
       "2027-08-20 BA-1401@5 BA-1@5, 08:00 to 08:45",
       "2027-08-20 BA-1400@5 BA-1@5, 08:00 to 08:45",
@@ -210,14 +212,22 @@ test "a flight that's in the timetable twice has its connections listed twice" w
   with_example(() => {
     arrival = "arrival,BA,1400,5,2027-08-20T08:00+01:00\n"
     departure = "departure,BA,1,5,2027-08-20T08:45+01:00\n"
-    expect compared(arrival + arrival + departure).starts_with("Now possible: 2\n")
-    expect compared(arrival + departure + departure).starts_with("Now possible: 2\n")
+    start = "Codes that only one file has: 1\n  terminal 3 is only in the table\nNow possible: 2\n"
+    expect compared(arrival + arrival + departure).starts_with(start)
+    expect compared(arrival + departure + departure).starts_with(start)
   })
 }
 
-test "an empty timetable has no changes" with scenarios {
+test "an empty timetable has no changes, and none of the table's codes" with scenarios {
   with_example(() => {
-    expect compared("").starts_with("Now possible: 0\nNow too tight: 0\n")
+    expect compared("").lines()[..6] == [
+      "Codes that only one file has: 3",
+      "  terminal 3 is only in the table",
+      "  terminal 5 is only in the table",
+      "  airline BA is only in the table",
+      "Now possible: 0",
+      "Now too tight: 0",
+    ]
   })
 }
 

@@ -7,6 +7,7 @@ import ./old_lookup { OldTable }
 import ./row { Row }
 import ./ties
 import ./timetable { Flight, Instant, Timetable }
+import ./unmatched { Kind }
 
 fn time_of(row: Row) -> Text { "{row.minutes} min ({row.name})" }
 
@@ -77,6 +78,17 @@ fn in_time_order(take listed: List<Listed>) -> List<Text> {
   lines
 }
 
+fn code_section(times: MinimumTimes, timetable: Timetable) -> Text {
+  var lines = List<Text>()
+  for kind in Kind.all {
+    for found in unmatched.find_all(times.rows, timetable, kind) {
+      lines.push("{kind.name} {found.code} is only in the {found.only_in.name}")
+    }
+  }
+
+  if lines.is_empty() { "" } else { section("Codes that only one file has", lines) }
+}
+
 pub fn comparison(times: MinimumTimes, timetable: Timetable) -> Text {
   var possible = List<Listed>(), too_tight = List<Listed>()
   compare.each_change(times, timetable, change => match change.effect {
@@ -84,7 +96,8 @@ pub fn comparison(times: MinimumTimes, timetable: Timetable) -> Text {
     :now_too_tight => too_tight.push(describe(change, timetable))
   })
 
-  section("Now possible", in_time_order(possible))
+  code_section(times, timetable)
+    + section("Now possible", in_time_order(possible))
     + section("Now too tight", in_time_order(too_tight))
     + tie_section(times)
 }

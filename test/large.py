@@ -141,7 +141,8 @@ write_timetable("month.csv", days, at_five, departures)
 pairs = in_time_order((a, d) for a in at_five for d in departures if 0 <= d[3] - a[3] < 60)
 expected = [connection(day, *pair, standard, quick) for day in days for pair in pairs]
 assert len(expected) > 300_000
-assert run("compare", "two.csv", "order.txt", "month.csv") == [expected, [], []]
+unnamed = [f"terminal {terminal} is only in the timetable" for terminal in "234"]
+assert run("compare", "two.csv", "order.txt", "month.csv") == [unnamed, expected, [], []]
 
 # Both lookups reach the last row of a table whose positions don't fit in 16 bits.
 others = [{"name": f"other{number}", "arrival_airline": f"X{number}", "minutes": 1} for number in range(70_000)]
