@@ -16,6 +16,8 @@ fn with_example(scene: fn()) {
   )
 }
 
+fn write_table(rows: Str) { write_file("table", "{example_table.lines()[0]}\n{rows}") }
+
 fn printed(text: Str) -> CommandResult { CommandResult { stdout: "{text}\n" } }
 
 fn refused(message: Str) -> CommandResult {
@@ -65,6 +67,48 @@ test "a tie is reported even if a more specific row settles it" with scenarios {
   })
 }
 
+test "a row for flights 1-9999 doesn't bury an exception" with scenarios {
+  with_example(() => {
+    write_file("table", "{example_table}any-flight,,,,,,1-9999,,,30\n")
+    expect run_command("lookup table order 2027-07-01 AA-100@3 BA-175@5")
+      == printed("old: 90 min (3-to-5)\nnew: 120 min (summer-works)")
+  })
+}
+
+test "a row whose ranges leave nothing out is a standard row" with scenarios {
+  with_example(() => {
+    write_table("""
+      any-flight,,,1-9999,,,,,,30
+      always,,,,,,,0000-01-01,9999-12-31,75
+      no-end,,,,,,,,9999-12-31,40
+      """)
+    expect run_command("lookup table order 2027-07-01 AA-100@3 BA-175@5") == printed("""
+      old: 30 min (any-flight)
+      new: 75 min (always)
+      tie: 30 min (any-flight) is equally specific, but the longer time applies
+      tie: 40 min (no-end) is equally specific, but the longer time applies
+      """)
+  })
+}
+
+test "flights 1-9999 tie with an empty cell, and 2-9999 beat both" with scenarios {
+  with_example(() => {
+    write_table("""
+      ba-all,,,,,BA,1-9999,,,40
+      ba,,,,,BA,,,,55
+      ba-most,,,,,BA,2-9999,,,35
+      standard,,,,,,,,,75
+      """)
+    expect run_command("journeys table order") == printed("""
+      Concealed by the old order: 2
+        2027-01-01 OTHER-1@OTHER BA-1@OTHER: old 40 min (ba-all), new 55 min (ba)
+        2027-01-01 OTHER-1@OTHER BA-2@OTHER: old 40 min (ba-all), new 35 min (ba-most)
+      Equally specific rows that disagree: 1
+        55 min (ba) over 40 min (ba-all), as on 2027-01-01 OTHER-1@OTHER BA-1@OTHER
+      """)
+  })
+}
+
 test "compare lists what changes, and allows exactly the required time" with scenarios {
   with_example(() => {
     expect run_command("compare table order timetable") == printed("""
@@ -77,8 +121,6 @@ test "compare lists what changes, and allows exactly the required time" with sce
       """)
   })
 }
-
-fn write_table(rows: Str) { write_file("table", "{example_table.lines()[0]}\n{rows}") }
 
 fn write_timetable(flights: Str) {
   write_file("timetable", "direction,airline,flight,terminal,time\n{flights}")
