@@ -1,7 +1,7 @@
 // These tests run the real main on a simulated machine, with the real C code.
 import server/scenarios { CommandResult, run_command, start_command, write_file }
 import ./model_report { model_comparison, model_journey, model_journeys, model_lookup }
-import ./wide_world { WideWorld }
+import ./wide_world { WideWorld, with_full_ranges }
 
 const example_table: Str = embed "../example/table.csv"
 const example_order: Str = embed "../example/order.txt"
@@ -273,21 +273,39 @@ test "an empty timetable has no changes, and none of the table's codes" with sce
   })
 }
 
+fn expect_what_the_model_prints(world: WideWorld) {
+  expect run_command("journeys table order")
+    == CommandResult { stdout: model_journeys(world.times) }
+  expect run_command("compare table order timetable")
+    == CommandResult { stdout: model_comparison(world) }
+  for at in 0..min(world.arrivals.size, world.departures.size) {
+    (arrival, departure) = (world.arrivals[at], world.departures[at])
+    journey = Journey { day: arrival.day(), arrival: arrival.leg, departure: departure.leg }
+    expect run_command("lookup table order {model_journey(journey)}")
+      == CommandResult { stdout: model_lookup(world.times, journey) }
+  }
+}
+
 test "each command prints what the model does, up to the ends of every range" (seed: u16)
     with scenarios {
   world = WideWorld(seed)
   scenarios.run(main, autostart: false, () => {
     for (name, text) in world.files() { write_file(name, text) }
-    expect run_command("journeys table order")
-      == CommandResult { stdout: model_journeys(world.times) }
-    expect run_command("compare table order timetable")
-      == CommandResult { stdout: model_comparison(world) }
-    for at in 0..min(world.arrivals.size, world.departures.size) {
-      (arrival, departure) = (world.arrivals[at], world.departures[at])
-      journey = Journey { day: arrival.day(), arrival: arrival.leg, departure: departure.leg }
-      expect run_command("lookup table order {model_journey(journey)}")
-        == CommandResult { stdout: model_lookup(world.times, journey) }
+    expect_what_the_model_prints(world)
+  })
+}
+
+test "a range that leaves nothing out, in place of an empty cell, changes no output" (
+  seed: u16,
+  change: u16,
+) with scenarios {
+  world = WideWorld(seed)
+  scenarios.run(main, autostart: false, () => {
+    for (name, text) in world.files() {
+      write_file(name, if name == "table" { with_full_ranges(text, change) } else { text })
     }
+
+    expect_what_the_model_prints(world)
   })
 }
 

@@ -1,5 +1,7 @@
 // The declared order of which fields matter most, and how specific it makes each row.
-import ./row { Row }
+import time { DayNumber }
+import ./journey { FlightNumber }
+import ./row { Row, number_fits }
 
 pub type Field =
   | arrival_terminal
@@ -44,6 +46,16 @@ pub fn names(row: Row, field: Field) -> Bool {
     :departure_flights => row.departure.flights is not none
     :dates => row.days is not none
   }
+}
+
+// A range makes a row more specific just when it leaves out a flight or a day that a journey can
+// have, however it's written.
+pub proof fn a_range_counts_if_it_leaves_something_out(row: Row) {
+  claim names(row, :arrival_flights)
+    == any number: FlightNumber { not number_fits(row.arrival.flights, number) }
+  claim names(row, :departure_flights)
+    == any number: FlightNumber { not number_fits(row.departure.flights, number) }
+  claim names(row, :dates) == any day: DayNumber { not number_fits(row.days, day) }
 }
 
 // A number that's higher for a more specific row. It has a bit for each field that the row names,

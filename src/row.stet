@@ -52,7 +52,7 @@ pub fn Row.covers_arrival(self, day: Int, arrival: Leg) -> Bool {
 
 spec fn code_fits(cell: Code?, code: Code) -> Bool { cell is none or cell == code }
 
-spec fn number_fits(cell: Span?, number: Int) -> Bool {
+pub spec fn number_fits(cell: Span?, number: Int) -> Bool {
   if cell is some(span) { span.first <= number <= span.last } else { true }
 }
 

@@ -171,3 +171,21 @@ pub fn WideWorld.files(self) -> List<(Text, Text)> {
     ("timetable", flights),
   ]
 }
+
+// Fills some of a table's empty cells with a range, or an end of one, that leaves nothing out.
+pub fn with_full_ranges(text: Str, seed: u16) -> Text {
+  var rng = random.new(seed)
+  text.lines()
+    .map(line => {
+      var cells = line.split(',').map(cell => "{cell}")
+
+      // They're counted from the end, since a name may have a comma.
+      for (back, full) in [(7, "1-9999"), (4, "1-9999"), (3, "0000-01-01"), (2, "9999-12-31")] {
+        edit cell = cells[cells.size - back]
+        if cell.is_empty() and rng.below(2) == 0 { cell = full }
+      }
+
+      cells.join(",")
+    })
+    .join("\n")
+}
