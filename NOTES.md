@@ -3,7 +3,6 @@
 ## Open questions
 SPEC.md leaves these open. Each has the answer that the program gives today.
 - **Is a narrower range more specific?** No. A row names a field or it doesn't, so flights 100-109 and flights 100-199 are equally specific. If they disagree, that's reported and the longer time applies.
-- **Should a range that covers everything make a row more specific?** It does. With the example's order, a row that only says departure flights 1-9999 beats every row that doesn't name those flights, even if its time is shorter, and no tie is reported. It could count as an empty cell instead.
 - **Which date does an overnight connection have?** The local date of its arrival.
 - **Can a row that names many fields beat one that names a more important field?** No. The first field in the order that only one of them names decides.
 - **Which pairs of flights are connections?** Every arrival with every departure at or after it. The timetable has no routes or aircraft, so a flight back to where the passenger came from counts too.
@@ -18,12 +17,13 @@ SPEC.md leaves these open. Each has the answer that the program gives today.
 6. The comparison lists every connection that becomes possible or too tight, and no other.
 7. The old answer is the C lookup's: the first row that matches.
 8. If the table names a terminal or an airline that no flight has, `compare` tells me.
+9. Writing a range that leaves nothing out, in place of an empty cell, never changes any output.
 
 ## Other rules
 - If equally specific rows give the same time, that isn't reported, and the one whose name sorts first is shown.
 - A buried exception with the same time as the row that buried it gets no example, since nothing changes.
 - `journeys` and `compare` report every tie in the table, even one that other rows settle or that no flight meets. `lookup` reports just the rows that tie with the one that applies.
-- A row names its flights or dates if it fills in the cell, even with 1-9999. Giving just one of the two dates counts as naming the dates.
+- A row names its flights or dates if its range leaves anything out, as even 2-9999 does. Just one of the two dates is enough for that.
 - An example uses the lowest flight numbers of the free range that was found, on its day nearest to 2027-01-01. Its flights needn't be in any timetable. If the table uses the code OTHER, the stand-in is OTHER2, and so on.
 - Terminals and airlines are ASCII letters and digits, in either case. Apart from that they have to be spelled alike in both files, so T5 isn't 5. ANY or ALL in the table is just another code.
 - In `compare`'s warning, a file has a code if it's on either side, arrival or departure. Each is listed once, in capitals, with terminals before airlines and each kind in ASCII order. The section is left out if it would be empty.

@@ -50,13 +50,13 @@ It lists the terminals and airlines that the table names and no flight has. It a
 | 141 | Whatever was reading its output stopped early, as `head` does. |
 
 ## The files
-- **The table** ([example](example/table.csv)) is CSV. Each row has a unique name and its minutes. It may ask for a terminal, an airline and flights (`117` or `100-199`) on either side, and for a first and a last date. An empty cell covers anything, and a range includes both ends. The table needs a standard row, which has no conditions.
+- **The table** ([example](example/table.csv)) is CSV. Each row has a unique name and its minutes. It may ask for a terminal, an airline and flights (`117` or `100-199`) on either side, and for a first and a last date. An empty cell covers anything, and a range includes both ends. A range that leaves nothing out counts as an empty cell. That's flights `1-9999`, or dates whose first is empty or `0000-01-01` and whose last is empty or `9999-12-31`. The table needs a standard row, which has no conditions.
 - **The order** ([example](example/order.txt)) lists all seven fields, starting with the one that matters most. Of two rows that cover a journey, the more specific is the one that names the first field that only one of them names.
 - **The timetable** ([example](example/timetable.csv)) is CSV, with a row for each arrival and departure. A time is the airport's local time, with its offset from UTC. One that ends in `Z` or `-00:00` is refused, since it doesn't give the local date. Where the airport's clocks do show UTC, write `+00:00`.
 
 ## What's proved
 These hold for every table, order, journey and timetable, once they've been read. The proofs stop at the answers that src/report.stet is given to print. They're about the answers that are given, and don't rule out stopping without one.
-- A row covers a journey just when the journey fits each cell that's filled in, and it names just those fields.
+- A row covers a journey just when the journey fits each cell that's filled in, and it names just those fields, except that a range only counts if it leaves out some flight number or date.
 - Every journey has a row that applies. It covers the journey, and no row that covers it is more specific. Whatever order is declared, an exception never loses to a row that names only some of its fields.
 - Among equally specific rows, the longest time applies.
 - Shuffling the table changes neither the new time nor the name of the row that gives it.
@@ -69,7 +69,7 @@ These hold for every table, order, journey and timetable, once they've been read
 
 ## What's only tested
 - That the C code returns the first matching row.
-- Reading the files, which includes turning a local time and its offset into a date and an instant.
+- Reading the files. That includes turning a local time and its offset into a date and an instant, and reading an empty cell and a range that leaves nothing out as the same thing.
 - That a report prints all that was found, with the right words and counts and in the right order, and the exit codes.
 - Which of the possible journeys is chosen as an example, and which row is named if equally specific ones give the same time.
 - That each command as a whole finishes, and doesn't crash.

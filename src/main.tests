@@ -58,9 +58,11 @@ test "journeys has an example of each concealed exception" with scenarios {
   })
 }
 
-test "a tie is reported even if a more specific row settles it" with scenarios {
+test "a tie is reported even if more specific rows settle it" with scenarios {
   with_example(() => {
-    write_file("table", "{example_table}august,3,,,5,,1-9999,2027-08-01,2027-08-31,120\n")
+    low = "august-low,3,,,5,,1-4999,2027-08-01,2027-08-31,120"
+    high = "august-high,3,,,5,,5000-9999,2027-08-01,2027-08-31,120"
+    write_file("table", "{example_table}{low}\n{high}\n")
     expect run_command("journeys table order").stdout.ends_with(
       "120 min (summer-works) over 105 min (train-closed), but other rows apply wherever they overlap\n"
     )

@@ -1,4 +1,5 @@
 // The new lookup, in which a row's place in the table doesn't matter.
+import time { DayNumber }
 import ./journey { Journey, Leg }
 import ./precedence { Precedence, equally_specific, refines }
 import ./row { Row }
@@ -42,7 +43,7 @@ pub fn MinimumTimes.find(self, journey: Journey) -> Size {
 
 // Keeps just the rows that can apply after this arrival, so that its connections are quick to look
 // up.
-pub fn MinimumTimes.for_arrival(self, day: Int, arrival: Leg) -> MinimumTimes {
+pub fn MinimumTimes.for_arrival(self, day: DayNumber, arrival: Leg) -> MinimumTimes {
   claim result.order == @order and every row in result.rows { @rows.has(row) }
   claim every row in @rows {
     if row.covers_arrival(day, arrival) { result.rows.has(row) }

@@ -1,7 +1,7 @@
 import random
 import ./journey { Leg }
 import ./precedence { Field }
-import ./row { Side, Span, all_flights }
+import ./row { Side, Span }
 import ./small_world { SmallTable, all_journeys, model_new_row }
 
 fn applied(exceptions: [Row], fields: [Field; 7]) -> Text {
@@ -33,8 +33,9 @@ test "the longer of two equally specific times applies" {
   expect applied([short, long], Field.all) == "b" and applied([long, short], Field.all) == "b"
 }
 
-test "a narrower range isn't more specific, and the widest still names its field" {
-  wide = Row { name: "wide", arrival: Side { flights: all_flights }, minutes: 50 }
+test "a narrower range isn't more specific than one that leaves out just one flight" {
+  (first, last) = each((2, 9999), (1, 9998))
+  wide = Row { name: "wide", arrival: Side { flights: Span { first, last } }, minutes: 50 }
   narrow = Row {
     name: "narrow",
     arrival: Side { flights: Span { first: 117, last: 117 } },

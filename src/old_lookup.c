@@ -1,7 +1,6 @@
 // The C side of old_lookup.stet, which passes its calls on to the lookup in legacy/.
 // files: legacy
 // cc: -Ilegacy legacy/mct.c
-#include <limits.h>
 #include <stdlib.h>
 #include <string.h>
 #include "mct.h"
@@ -21,9 +20,8 @@ static char *copy_code(TextOrNone code) {
   return copy;
 }
 
-static struct mct_range to_range(SpanOrNone span) {
-  if (!span.is_some) return (struct mct_range){LONG_MIN, LONG_MAX};
-  return (struct mct_range){span.value.first, span.value.last};
+static struct mct_range to_range(Span span) {
+  return (struct mct_range){span.first, span.last};
 }
 
 static struct mct_side copy_side(Side side) {

@@ -1,7 +1,7 @@
 // Finds where two rows overlap, and builds a journey there.
 import ./block { Block, Point }
 import ./journey { Code, Journey, Leg }
-import ./row { Row, Side, all_days, all_flights }
+import ./row { Row, Side }
 
 // An example falls on the day nearest to this one, 2027-01-01, so that it's the same on every run.
 const preferred_day = 20_819
@@ -13,11 +13,7 @@ fn sides_overlap(a: Side, b: Side) -> Bool {
 }
 
 fn block_of(row: Row) -> Block {
-  Block {
-    arrivals: row.arrival.flights else all_flights,
-    departures: row.departure.flights else all_flights,
-    days: row.days else all_days,
-  }
+  Block { arrivals: row.arrival.flights, departures: row.departure.flights, days: row.days }
 }
 
 pub spec fn share_a_journey(a: Row, b: Row) -> Bool {

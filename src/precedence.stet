@@ -1,7 +1,7 @@
 // The declared order of which fields matter most, and how specific it makes each row.
 import time { DayNumber }
 import ./journey { FlightNumber }
-import ./row { Row, number_fits }
+import ./row { Row, all_days, all_flights, number_fits }
 
 pub type Field =
   | arrival_terminal
@@ -23,11 +23,11 @@ spec fn emptied(row: Row, field: Field) -> Row {
   match field {
     :arrival_terminal => rest.arrival.terminal = none
     :arrival_airline => rest.arrival.airline = none
-    :arrival_flights => rest.arrival.flights = none
+    :arrival_flights => rest.arrival.flights = all_flights
     :departure_terminal => rest.departure.terminal = none
     :departure_airline => rest.departure.airline = none
-    :departure_flights => rest.departure.flights = none
-    :dates => rest.days = none
+    :departure_flights => rest.departure.flights = all_flights
+    :dates => rest.days = all_days
   }
 
   rest
@@ -40,11 +40,11 @@ pub fn names(row: Row, field: Field) -> Bool {
   match field {
     :arrival_terminal => row.arrival.terminal is not none
     :arrival_airline => row.arrival.airline is not none
-    :arrival_flights => row.arrival.flights is not none
+    :arrival_flights => row.arrival.flights != all_flights
     :departure_terminal => row.departure.terminal is not none
     :departure_airline => row.departure.airline is not none
-    :departure_flights => row.departure.flights is not none
-    :dates => row.days is not none
+    :departure_flights => row.departure.flights != all_flights
+    :dates => row.days != all_days
   }
 }
 

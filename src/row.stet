@@ -1,4 +1,5 @@
 // A row of the airport's table: the journeys that it covers, and the time that they need.
+import time { DayNumber }
 import ./journey { Code, Journey, Leg }
 
 pub type Minutes = Int where it >= 0
@@ -14,14 +15,15 @@ pub const all_days = Span { first: -719_528, last: 2_932_896 }
 pub type Flights = Span where it.is_within(all_flights)
 pub type Days = Span where it.is_within(all_days)
 
-// What a row asks of one of the two flights. A field that's none covers anything.
-pub data Side { terminal: Code? = none, airline: Code? = none, flights: Flights? = none }
+// What a row asks of one of the two flights. A code that's none covers anything. A range
+// isn't optional, so that an empty cell and a range that leaves nothing out are the same value.
+pub data Side { terminal: Code? = none, airline: Code? = none, flights: Flights = all_flights }
 
 pub data Row {
   name: Text,
   arrival: Side = Side {},
   departure: Side = Side {},
-  days: Days? = none,
+  days: Days = all_days,
   minutes: Minutes,
 }
 
@@ -39,22 +41,19 @@ pub fn Span.common(self, other: Span) -> Span {
 }
 
 pub fn Side.covers(self, leg: Leg) -> Bool {
-  if @flights is some(flights) and not flights.has(leg.number) { return false }
+  if not @flights.has(leg.number) { return false }
   if @airline is some(airline) and airline != leg.airline { return false }
   if @terminal is some(terminal) and terminal != leg.terminal { return false }
   true
 }
 
-pub fn Row.covers_arrival(self, day: Int, arrival: Leg) -> Bool {
-  if @days is some(days) and not days.has(day) { return false }
-  @arrival.covers(arrival)
+pub fn Row.covers_arrival(self, day: DayNumber, arrival: Leg) -> Bool {
+  @days.has(day) and @arrival.covers(arrival)
 }
 
 spec fn code_fits(cell: Code?, code: Code) -> Bool { cell is none or cell == code }
 
-pub spec fn number_fits(cell: Span?, number: Int) -> Bool {
-  if cell is some(span) { span.first <= number <= span.last } else { true }
-}
+pub spec fn number_fits(cell: Span, number: Int) -> Bool { cell.first <= number <= cell.last }
 
 pub fn Row.covers(self, journey: Journey) -> Bool {
   // The other modules' claims rest on this function, so its own uses none of its helpers.
@@ -72,5 +71,5 @@ pub fn Row.covers(self, journey: Journey) -> Bool {
 
 // A standard row has no conditions, so it gives the time where no exception does.
 pub fn Row.is_standard(self) -> Bool {
-  @arrival == Side {} and @departure == Side {} and @days is none
+  @arrival == Side {} and @departure == Side {} and @days == all_days
 }

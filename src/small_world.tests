@@ -3,7 +3,7 @@ import random
 import ./journey { Code, Journey, Leg }
 import ./minimum_times { MinimumTimes }
 import ./precedence { Field, Precedence }
-import ./row { Row, Side, Span }
+import ./row { Row, Side, Span, all_days, all_flights }
 
 pub table SmallCode | code: Code {
   a                 | "A"
@@ -28,7 +28,11 @@ fn SmallSpan.span(self) -> Span {
 }
 
 fn SmallSide.side(self) -> Side {
-  Side { terminal: @terminal?.code, airline: @airline?.code, flights: @flights?.span() }
+  Side {
+    terminal: @terminal?.code,
+    airline: @airline?.code,
+    flights: @flights?.span() else all_flights,
+  }
 }
 
 pub fn rows_of(drawn: [SmallRow]) -> List<Row> {
@@ -38,7 +42,7 @@ pub fn rows_of(drawn: [SmallRow]) -> List<Row> {
       name: "row{at}",
       arrival: small.arrival.side(),
       departure: small.departure.side(),
-      days: small.days?.span(),
+      days: small.days?.span() else all_days,
       minutes: small.minutes,
     })
   }
@@ -101,8 +105,7 @@ pub fn all_journeys() -> List<Journey> {
 
 fn model_code_fits(wanted: Code?, code: Code) -> Bool { wanted is none or wanted == code }
 
-fn model_number_fits(wanted: Span?, number: Int) -> Bool {
-  span = wanted else return true
+fn model_number_fits(span: Span, number: Int) -> Bool {
   number >= span.first and number <= span.last
 }
 
@@ -121,11 +124,11 @@ pub fn model_names(row: Row, field: Field) -> Bool {
   match field {
     :arrival_terminal => blanked.arrival.terminal = none
     :arrival_airline => blanked.arrival.airline = none
-    :arrival_flights => blanked.arrival.flights = none
+    :arrival_flights => blanked.arrival.flights = all_flights
     :departure_terminal => blanked.departure.terminal = none
     :departure_airline => blanked.departure.airline = none
-    :departure_flights => blanked.departure.flights = none
-    :dates => blanked.days = none
+    :departure_flights => blanked.departure.flights = all_flights
+    :dates => blanked.days = all_days
   }
 
   blanked != row

@@ -73,14 +73,13 @@ fn read_side(cells: Cells, side: Str) -> Side {
       "{side}_flights",
       "a number from 1 to 9999, or a range like 100-199",
       parse_flights,
-    ),
+    ) else row.all_flights,
   }
 }
 
-fn read_days(cells: Cells) -> Days? {
+fn read_days(cells: Cells) -> Days {
   first_day = cells.optional("first_date", "a date like 2027-03-28", journey.parse_day)
   last_day = cells.optional("last_date", "a date like 2027-03-28", journey.parse_day)
-  if first_day is none and last_day is none { return none }
   (first, last) = (first_day else row.all_days.first, last_day else row.all_days.last)
   if first > last { fail cells.mistake("first_date is after last_date") }
   Span { first, last }

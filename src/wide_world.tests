@@ -5,7 +5,7 @@ import time
 import ./journey { Code, FlightNumber, Leg }
 import ./minimum_times { MinimumTimes }
 import ./precedence { Field, Precedence }
-import ./row { Minutes, Row, Side, Span, all_days }
+import ./row { Minutes, Row, Side, Span, all_days, all_flights }
 
 // `local` is the minutes since 1970 on the airport's clock, which is `offset` minutes ahead of UTC.
 pub data WideFlight { leg: Leg, local: Int, offset: Int }
@@ -148,15 +148,25 @@ fn WideFlight.line(self, direction: Str) -> Text {
 }
 
 fn side_cells(side: Side) -> Text {
-  flights = side.flights.map(span => "{span.first}-{span.last}")
-  "{side.terminal else ""},{side.airline else ""},{flights else ""}"
+  flights = if side.flights == all_flights {
+    ""
+  } else {
+    "{side.flights.first}-{side.flights.last}"
+  }
+
+  "{side.terminal else ""},{side.airline else ""},{flights}"
 }
 
 pub fn WideWorld.files(self) -> List<(Text, Text)> {
   var rows = "name,arrival_terminal,arrival_airline,arrival_flights,"
     + "departure_terminal,departure_airline,departure_flights,first_date,last_date,minutes\n"
   for each in @times.rows {
-    dates = each.days.map(span => "{date_text(span.first)},{date_text(span.last)}") else ","
+    dates = if each.days == all_days {
+      ","
+    } else {
+      "{date_text(each.days.first)},{date_text(each.days.last)}"
+    }
+
     rows.add(
       "\"{each.name}\",{side_cells(each.arrival)},{side_cells(each.departure)},{dates},{each.minutes}\n"
     )
