@@ -230,6 +230,27 @@ test "a gap is real minutes on the night that the clocks change" with scenarios 
   })
 }
 
+test "a connection that a long time makes too tight is listed, even days later" with scenarios {
+  with_example(() => {
+    write_table("standard,,,,,,,,,75\nno-connection,,,,,QR,1999,,,9999")
+    write_timetable("""
+      arrival,BA,1,5,2027-06-01T08:00+01:00
+      departure,QR,1999,4,2027-06-01T09:14+01:00
+      departure,QR,1999,4,2027-06-02T09:15+01:00
+      departure,QR,1998,4,2027-06-03T09:15+01:00
+      departure,QR,1999,4,2027-06-08T06:38+01:00
+      departure,QR,1999,4,2027-06-08T06:39+01:00
+      """)
+    expect run_command("compare table order timetable") == printed("""
+      Now possible: 0
+      Now too tight: 2
+        2027-06-01 BA-1@5 QR-1999@4, 08:00 to 09:15 (1515 min): old 75 min (standard), new 9999 min (no-connection)
+        2027-06-01 BA-1@5 QR-1999@4, 08:00 to 06:38 (9998 min): old 75 min (standard), new 9999 min (no-connection)
+      Equally specific rows that disagree: 0
+      """)
+  })
+}
+
 test "connections are listed by the time of arrival, and then of departure" with scenarios {
   with_example(() => {
     listed = compared("""

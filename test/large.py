@@ -4,6 +4,7 @@ import os
 import random
 import re
 import subprocess
+import time
 
 ORDER = ["departure_flights", "arrival_flights", "departure_airline", "arrival_airline",
          "departure_terminal", "arrival_terminal", "dates"]
@@ -85,9 +86,10 @@ def times(old, new):
     return f"old {old['minutes']} min ({old['name']}), new {new['minutes']} min ({new['name']})"
 
 
-def run(*arguments):
+def run(*arguments, timeout=None):
     """Returns the lines of each section, after checking the count in its title."""
-    output = subprocess.run([os.environ["PROGRAM"], *arguments], check=True, stdout=subprocess.PIPE, text=True)
+    output = subprocess.run([os.environ["PROGRAM"], *arguments], check=True, stdout=subprocess.PIPE, text=True,
+                            timeout=timeout)
     sections = []
     for section in re.split(r"\n(?=\S)", output.stdout):
         title, *lines = section.splitlines()
@@ -149,3 +151,26 @@ others = [{"name": f"other{number}", "arrival_airline": f"X{number}", "minutes":
 write_table("long.csv", [*others, standard, quick])
 output = subprocess.check_output([os.environ["PROGRAM"], "lookup", "long.csv", "order.txt", DAY, "BA-1@5", "BA-2@5"])
 assert output == b"old: 60 min (standard)\nnew: 0 min (quick)\n"
+
+
+def expect_no_cost(usual, extra):
+    """With these extra rows, a month lists the same connections in at most twice the time."""
+    write_table("usual.csv", usual)
+    write_table("extra.csv", usual + extra)
+    for _ in range(3):  # Other work on the machine may slow one try.
+        start = time.monotonic()
+        without = run("compare", "usual.csv", "order.txt", "hub-month.csv")
+        try:
+            found = run("compare", "extra.csv", "order.txt", "hub-month.csv", timeout=2 * (time.monotonic() - start))
+        except subprocess.TimeoutExpired:
+            continue
+        assert found[-3:-1] == without[-3:-1]
+        return
+    raise AssertionError(f"{extra} more than doubled the time")
+
+
+# A long time costs nothing where its row covers no connection.
+write_timetable("hub-month.csv", days, arrivals, departures)
+for minutes in (999, 9999):
+    expect_no_cost(rows[-600:], [{"name": "no-connection", "departure_airline": "QR",
+                                  "departure_flights": (1999, 1999), "minutes": minutes}])
