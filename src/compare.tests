@@ -1,7 +1,9 @@
 import random
 import ./journey { Leg }
+import ./old_lookup { OldLookup }
 import ./small_world { SmallTable, model_covers, model_new_row }
 import ./timetable
+import ./wide_world { WideWorld }
 
 test "exactly the required time is enough, and a minute less isn't" {
   expect is_allowed(45, 45) and not is_allowed(44, 45)
@@ -57,4 +59,21 @@ test "it lists the same changes as trying every pair of flights" (drawn: SmallTa
   })
 
   expect found == expected
+}
+
+test "a row's time costs no lookups but those of connections that it covers" (seed: u16) {
+  world = WideWorld(seed)
+  flights = timetable.parse(world.timetable_file())
+  var too_tight_for_a_row = 0
+  for arrival in flights.arrivals {
+    too_tight_for_a_row += flights.departures.count(departure => {
+      world.times.rows.any(row => {
+        model_covers(row, journey_of(arrival, departure))
+          and 0 <= departure.at - arrival.at < row.minutes
+      })
+    })
+  }
+
+  each_change(world.times, flights, _ => {})
+  expect OldLookup.first_match.calls.size <= too_tight_for_a_row
 }

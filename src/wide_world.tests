@@ -157,6 +157,13 @@ fn side_cells(side: Side) -> Text {
   "{side.terminal else ""},{side.airline else ""},{flights}"
 }
 
+pub fn WideWorld.timetable_file(self) -> Text {
+  var flights = "direction,airline,flight,terminal,time\n"
+  for flight in @arrivals { flights.add(flight.line("arrival")) }
+  for flight in @departures { flights.add(flight.line("departure")) }
+  flights
+}
+
 pub fn WideWorld.files(self) -> List<(Text, Text)> {
   var rows = "name,arrival_terminal,arrival_airline,arrival_flights,"
     + "departure_terminal,departure_airline,departure_flights,first_date,last_date,minutes\n"
@@ -172,13 +179,10 @@ pub fn WideWorld.files(self) -> List<(Text, Text)> {
     )
   }
 
-  var flights = "direction,airline,flight,terminal,time\n"
-  for flight in @arrivals { flights.add(flight.line("arrival")) }
-  for flight in @departures { flights.add(flight.line("departure")) }
   [
     ("table", rows),
     ("order", @times.order.fields.map(field => "{field.name}").join("\n")),
-    ("timetable", flights),
+    ("timetable", @timetable_file()),
   ]
 }
 
