@@ -14,7 +14,7 @@ SPEC.md leaves these open. Each has the answer that the program gives today.
 3. If equally specific rows disagree, I'm told, and the longer time applies.
 4. A connection with exactly the required minutes is allowed, and one with a minute less isn't.
 5. Every exception whose time the old order concealed gets an example journey, and the example really shows it.
-6. The comparison lists every connection that becomes possible or too tight, and no other.
+6. The comparison lists every connection that becomes possible or too tight, and no other, however long the times are.
 7. The old answer is the C lookup's: the first row that matches.
 8. If the table names a terminal or an airline that no flight has, `compare` tells me.
 9. Writing a range that leaves nothing out, in place of an empty cell, never changes any output.
@@ -24,6 +24,7 @@ SPEC.md leaves these open. Each has the answer that the program gives today.
 - A buried exception with the same time as the row that buried it gets no example, since nothing changes.
 - `journeys` and `compare` report every tie in the table, even one that other rows settle or that no flight meets. `lookup` reports just the rows that tie with the one that applies.
 - A row names its flights or dates if its range leaves anything out, as even 2-9999 does. Just one of the two dates is enough for that.
+- 999 and 9999 are ordinary minutes, so a connection that they make too tight is listed even if it departs days later. A long time costs only in line with the connections that its row covers. Where it covers none, a month's comparison takes at most twice as long as without it.
 - An example uses the lowest flight numbers of the free range that was found, on its day nearest to 2027-01-01. Its flights needn't be in any timetable. If the table uses the code OTHER, the stand-in is OTHER2, and so on.
 - Terminals and airlines are ASCII letters and digits, in either case. Apart from that they have to be spelled alike in both files, so T5 isn't 5. ANY or ALL in the table is just another code.
 - In `compare`'s warning, a file has a code if it's on either side, arrival or departure. Each is listed once, in capitals, with terminals before airlines and each kind in ASCII order. The section is left out if it would be empty.

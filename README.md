@@ -65,13 +65,14 @@ These hold for every table, order, journey and timetable, once they've been read
 - If any journey's first matching row has a different time from the row that applies, that pair of rows gets just one example. Every example is such a journey.
 - The search among flight numbers and dates for an example always ends.
 - `compare` finds each terminal and airline that the table names and no flight has, and each terminal that a flight has and the table doesn't name, unless the table names none. It finds no other codes, and those of each kind come once each, in ASCII order.
-- **As long as the C code returns the first matching row,** `compare` finds every connection that one lookup allows and the other doesn't, once each, and no other. Each has the right gap and the right old and new times. It becomes possible just when its gap is at least the new time and less than the old, and too tight in the opposite case, so exactly the required minutes are enough. This proof stops at `pass_on`, the one line that hands each connection to the report.
+- **As long as the C code returns the first matching row,** `compare` finds every connection that one lookup allows and the other doesn't, once each, and no other, however long the times are. Each has the right gap and the right old and new times. It becomes possible just when its gap is at least the new time and less than the old, and too tight in the opposite case, so exactly the required minutes are enough. This proof stops at `pass_on`, the one line that hands each connection to the report.
 
 ## What's only tested
 - That the C code returns the first matching row.
 - Reading the files. That includes turning a local time and its offset into a date and an instant, and reading an empty cell and a range that leaves nothing out as the same thing.
 - That a report prints all that was found, with the right words and counts and in the right order, and the exit codes.
 - Which of the possible journeys is chosen as an example, and which row is named if equally specific ones give the same time.
+- That a row's time only costs lookups of the connections that it covers, and that a long time which covers none doesn't double the time for a month.
 - That each command as a whole finishes, and doesn't crash.
 
 The tests compare each command's whole output with a plain model's, on generated files with values from the ends of every range. test/large.py checks the built program against a separate Python version on 2,000 rows, and tries a month of flights and a table of 70,000 rows.
@@ -80,6 +81,8 @@ The tests compare each command's whole output with a plain model's, on generated
 A file is refused unless the table has a standard row and unique names, the order has each field once, and every cell is in range. If the C code finds no row, or one beyond the table, the program stops with exit code 101. Its answer isn't checked further.
 
 ## Speed
-This was measured by hand, and no test checks it. With 2,000 rows that mostly name both airlines, `journeys` takes under a second, and `compare` five to ten seconds for a month of 1,300 flights a day. Two things make it much slower.
-- **Many rows that overlap.** `journeys` takes 4 seconds for 2,000 rows that each name just one of the two flights, and 14 seconds for 1,000 rows that nearly all tie with each other.
-- **One very long time,** such as 9999 for "no connection". `compare` looks up every departure within the longest time that could apply to an arrival, even if no departure fits that row. A month that takes 1.5 seconds when the longest is 120 minutes takes 8 seconds with 999, and over two minutes with 9999.
+These figures were measured by hand, on rows that mostly name both airlines. With 2,000 rows, `journeys` takes under a second. For a month of 1,300 flights a day, `compare` takes about 3 seconds with 600 rows and 6 with 2,000, and a year takes twelve times as long.
+
+**A long time,** such as 999 or 9999 for "no connection", costs only in line with the connections that its row covers. If it covers none, the month takes no longer. If it covers one daily departure, 9999 minutes adds 90,000 lines and under a second. If it covers a whole terminal, 999 minutes makes two million lines, which take 5 seconds and 500 MB.
+
+**Many rows that overlap** make both commands much slower. `journeys` takes about 5 seconds for 2,000 rows that each name just one of the two flights, and 14 seconds for 1,000 rows that nearly all tie with each other. `compare` takes 10 to 14 seconds for that month with 300 rows that each name only a wide range of flights.

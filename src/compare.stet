@@ -1,4 +1,5 @@
 // Finds the connections in a timetable that one lookup allows and the other doesn't.
+import ./departure_index { DepartureIndex, is_rising }
 import ./journey { Journey }
 import ./minimum_times { MinimumTimes }
 import ./old_lookup { OldTable, gave_first_matches, is_first_match }
@@ -34,28 +35,70 @@ pub fn journey_of(arrival: Flight, departure: Flight) -> Journey {
   Journey { day: arrival.local.date.day_number(), arrival: arrival.leg, departure: departure.leg }
 }
 
-// Returns the start and end of the departures that are worth looking up. Those before them leave
-// too soon for any of the rows, and those after them leave enough time for all.
-fn in_doubt(rows: [Row], arrival: Flight, departures: InTimeOrder) -> (Size, Size) {
-  require not rows.is_empty()
-
+// Returns the position of the first departure that leaves these minutes or more after the arrival.
+fn first_allowed(departures: InTimeOrder, arrival: Flight, minutes: Minutes) -> Size {
   claim every at, departure in departures {
-    every row in rows {
-      if at < result.0 {
-        departure.at - arrival.at < row.minutes
-      } else if at >= result.1 {
-        departure.at - arrival.at >= row.minutes
-      }
-    }
+    (at >= result) == (departure.at - arrival.at >= minutes)
   }
 
-  minutes = rows.map(row => row.minutes)
-  shortest = minutes.min() else panic("there's a row")
-  longest = minutes.max() else panic("there's a row")
-  (
-    departures.partition_point(departure => not is_allowed(departure.at - arrival.at, shortest)),
-    departures.partition_point(departure => not is_allowed(departure.at - arrival.at, longest)),
-  )
+  departures.partition_point(departure => not is_allowed(departure.at - arrival.at, minutes))
+}
+
+// For a row that covers the arrival.
+spec fn forbids(row: Row, arrival: Flight, departure: Flight) -> Bool {
+  row.departure.covers(departure.leg) and departure.at - arrival.at < row.minutes
+}
+
+// The departure leaves too soon for a row that covers it, but not too soon for all of the rows.
+spec fn is_in_doubt(rows: [Row], arrival: Flight, departure: Flight) -> Bool {
+  (any row in rows { forbids(row, arrival, departure) })
+    and any row in rows { departure.at - arrival.at >= row.minutes }
+}
+
+// Returns the positions of the departures that are worth looking up, in order. Each row adds only
+// those that it covers, so a long time doesn't bring in days of other flights.
+fn in_doubt(
+  rows: [Row],
+  arrival: Flight,
+  departures: InTimeOrder,
+  edit index: DepartureIndex,
+) -> List<Size> {
+  require not rows.is_empty()
+  proved require index.flights == departures
+
+  claim index.flights == departures
+  claim every at: Size {
+    result.has(at) == (at < departures.size and is_in_doubt(rows, arrival, departures[at]))
+  }
+
+  claim is_rising(result)
+
+  shortest = rows.map(row => row.minutes).min() else panic("there's a row")
+  var start = first_allowed(departures, arrival, shortest), found = Set<Size>()
+  for done, row in rows {
+    invariant every at in found {
+      at < departures.size and is_in_doubt(rows, arrival, departures[at])
+    }
+
+    invariant every at, departure in departures {
+      if at >= start { departure.at - arrival.at >= shortest }
+    }
+
+    // Nothing has been missed before `start`, or for the rows so far.
+    invariant every at, departure in departures {
+      if departure.at - arrival.at >= shortest and not found.has(at) {
+        at >= start and every earlier in rows[..done] { not forbids(earlier, arrival, departure) }
+      }
+    }
+
+    end = first_allowed(departures, arrival, row.minutes)
+    if start < end { index.add_covered(row.departure, start, end, edit found) }
+
+    // Where many rows overlap, this saves finding the same departures for each of them.
+    while found.has(start) { start += 1 }
+  }
+
+  found.keys().sorted()
 }
 
 spec fn connection(arrival: Flight, departure: Flight) -> Journey {
@@ -69,6 +112,17 @@ spec fn changes(times: MinimumTimes, arrival: Flight, departure: Flight) -> Bool
     is_first_match(times.rows, old_at, journey)
       and (gap >= times.rows[old_at].minutes) != (gap >= times.rows[times.find(journey)].minutes)
   }
+}
+
+proof fn a_change_is_in_doubt(
+  times: MinimumTimes,
+  relevant: MinimumTimes,
+  arrival: Flight,
+  departure: Flight,
+) {
+  require relevant == times.for_arrival(arrival.local.date.day_number(), arrival.leg)
+
+  claim if changes(times, arrival, departure) { is_in_doubt(relevant.rows, arrival, departure) }
 }
 
 spec fn is_real(times: MinimumTimes, timetable: Timetable, change: Change) -> Bool {
@@ -128,6 +182,7 @@ pub fn each_change(times: MinimumTimes, timetable: Timetable, handle: fn(Change)
   }
 
   old_table = OldTable.load(times.rows)
+  var index = DepartureIndex(timetable.departures)
   for arrival_at, arrival in timetable.arrivals {
     invariant all_came_before(arrival_at, 0)
     invariant every done in 0..arrival_at {
@@ -135,10 +190,21 @@ pub fn each_change(times: MinimumTimes, timetable: Timetable, handle: fn(Change)
     }
 
     relevant = times.for_arrival(arrival.local.date.day_number(), arrival.leg)
-    (start, end) = in_doubt(relevant.rows, arrival, timetable.departures)
-    for departure_at in start..end {
-      invariant all_came_before(arrival_at, departure_at)
-      invariant none_missed(times, timetable, arrival_at, departure_at)
+    positions = in_doubt(relevant.rows, arrival, timetable.departures, edit index)
+    prove every at, departure in timetable.departures {
+      if changes(times, arrival, departure) { positions.has(at) }
+    } by {
+      a_change_is_in_doubt(times, relevant, arrival, departure)
+    }
+
+    for step, departure_at in positions {
+      invariant all_came_before(arrival_at, positions.get(step) else timetable.departures.size)
+      invariant none_missed(
+        times,
+        timetable,
+        arrival_at,
+        positions.get(step) else timetable.departures.size,
+      )
       invariant every done in 0..arrival_at {
         none_missed(times, timetable, done, timetable.departures.size)
       }

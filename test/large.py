@@ -174,3 +174,11 @@ write_timetable("hub-month.csv", days, arrivals, departures)
 for minutes in (999, 9999):
     expect_no_cost(rows[-600:], [{"name": "no-connection", "departure_airline": "QR",
                                   "departure_flights": (1999, 1999), "minutes": minutes}])
+
+# That holds however a row misses: by its flight, its arrival, its dates, or just the cells together.
+airline, number, terminal, _ = departures[0]
+unused = min(set(range(1, 10_000)) - {flight[1] for flight in departures})
+misses = [{"departure_flights": (unused, unused)}, {"arrival_airline": "QR"}, {"dates": ("2027-07-01", "2027-07-31")},
+          {"departure_airline": airline, "departure_flights": (number, number),
+           "departure_terminal": "3" if terminal == "2" else "2"}]
+expect_no_cost(rows[-600:], [{"name": f"miss{at}", "minutes": 2**63 - 1, **cells} for at, cells in enumerate(misses)])
