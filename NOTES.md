@@ -1,12 +1,7 @@
 # Notes
 
 ## Open questions
-SPEC.md leaves these open. Each has the answer that the program gives today.
-- **Is a narrower range more specific?** No. A row names a field or it doesn't, so flights 100-109 and flights 100-199 are equally specific. If they disagree, that's reported and the longer time applies.
-- **Which date does an overnight connection have?** The local date of its arrival.
-- **Can a row that names many fields beat one that names a more important field?** No. The first field in the order that only one of them names decides.
-- **Which pairs of flights are connections?** Every arrival with every departure at or after it. The timetable has no routes or aircraft, so a flight back to where the passenger came from counts too.
-- **Should a timetable in UTC be accepted?** No, since the program isn't told the airport's time zone. Times that end in Z or -00:00 are refused. But UTC that's written as +00:00 can't be told from local time, and can get the wrong date's rows. Naming the zone would settle both.
+None.
 
 ## Rules that must always hold
 1. My connection gets the time of the most specific row that covers it, by the declared order. An exception is never buried under a more general row.
@@ -20,6 +15,11 @@ SPEC.md leaves these open. Each has the answer that the program gives today.
 9. Writing a range that leaves nothing out, in place of an empty cell, never changes any output.
 
 ## Other rules
+- A narrower range is as specific as a wider one, unless the wider one leaves nothing out. So flights 100-109 and flights 100-199 are equally specific.
+- One more important field beats any number of lesser ones.
+- An overnight connection has the local date of its arrival.
+- Every arrival pairs with every departure at or after it. The timetable has no routes or aircraft, so a flight back to where the passenger came from counts too.
+- The program isn't told the airport's time zone, and refuses times that end in Z or -00:00. One that ends in +00:00 is taken for local time.
 - If equally specific rows give the same time, that isn't reported, and the one whose name sorts first is shown.
 - A buried exception with the same time as the row that buried it gets no example, since nothing changes.
 - `journeys` and `compare` report every tie in the table, even one that other rows settle or that no flight meets. `lookup` reports just the rows that tie with the one that applies.

@@ -52,7 +52,7 @@ It lists the terminals and airlines that the table names and no flight has. It a
 ## The files
 - **The table** ([example](example/table.csv)) is CSV. Each row has a unique name and its minutes. It may ask for a terminal, an airline and flights (`117` or `100-199`) on either side, and for a first and a last date. An empty cell covers anything, and a range includes both ends. A range that leaves nothing out counts as an empty cell. That's flights `1-9999`, or dates whose first is empty or `0000-01-01` and whose last is empty or `9999-12-31`. The table needs a standard row, which has no conditions.
 - **The order** ([example](example/order.txt)) lists all seven fields, starting with the one that matters most. Of two rows that cover a journey, the more specific is the one that names the first field that only one of them names.
-- **The timetable** ([example](example/timetable.csv)) is CSV, with a row for each arrival and departure. A time is the airport's local time, with its offset from UTC. One that ends in `Z` or `-00:00` is refused, since it doesn't give the local date. Where the airport's clocks do show UTC, write `+00:00`.
+- **The timetable** ([example](example/timetable.csv)) is CSV, with a row for each arrival and departure. A time is the airport's local time, with its offset from UTC. One that ends in `Z` or `-00:00` is refused, since it doesn't give the local date. Where the airport's clocks do show UTC, write `+00:00`. **Don't convert a timetable to UTC.** The program isn't told the time zone, so UTC that's written as `+00:00` is taken for local time, and can get the wrong date's rows.
 
 ## What's proved
 These hold for every table, order, journey and timetable, once they've been read. The proofs stop at the answers that src/report.stet is given to print. They're about the answers that are given, and don't rule out stopping without one.
