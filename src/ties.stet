@@ -111,6 +111,14 @@ fn find_for(times: MinimumTimes, longer_at: Size, spare: Code) -> List<Tie> {
     shorter = times.rows[shorter_at]
     if longer.minutes > shorter.minutes and times.disagree(longer, shorter) {
       example = overlap.journey_in_both(longer, shorter, rivals, spare)
+
+      // The longer row applies just where no rival covers the journey.
+      prove every journey: Journey {
+        if longer.covers(journey) {
+          times.applies(longer_at, journey) == every rival in rivals { not rival.covers(journey) }
+        }
+      }
+
       ties.push(Tie { longer_at, shorter_at, example })
     }
   }
