@@ -12,35 +12,45 @@ pub type InTimeOrder = List<Flight> where every i in 1..it.size { it[i - 1].at <
 
 pub data Timetable { arrivals: InTimeOrder, departures: InTimeOrder }
 
-type Direction = arrival | departure
+pub type Direction = arrival | departure
 
 const columns: [Str] = ["direction", "airline", "flight", "terminal", "time"]
 
-pub fn parse(text: Str) -> Timetable {
-  var arrivals = List<Flight>(), departures = List<Flight>()
-  input.read_csv(text, columns, allows_other_columns: true, cells => {
-    match cells.required(
-      "direction",
-      "arrival or departure",
-      cell => Direction.from_name(cell.lower_ascii()),
-    ) {
-      :arrival => arrivals.push(read_flight(cells))
-      :departure => departures.push(read_flight(cells))
-    }
-  })
-
+// Flights in the same minute keep their order.
+pub fn Timetable.new(take arrivals: List<Flight>, take departures: List<Flight>) -> Timetable {
   arrivals.sort_by_int(flight => flight.at)
   departures.sort_by_int(flight => flight.at)
   Timetable { arrivals, departures }
 }
 
-fn read_flight(cells: Cells) -> Flight {
-  leg = Leg {
+pub fn parse(text: Str) -> Timetable {
+  var arrivals = List<Flight>(), departures = List<Flight>()
+  input.read_csv(text, columns, allows_other_columns: true, cells => match read_direction(cells) {
+    :arrival => arrivals.push(read_flight(cells))
+    :departure => departures.push(read_flight(cells))
+  })
+
+  Timetable(arrivals, departures)
+}
+
+pub fn read_direction(cells: Cells) -> Direction {
+  cells.required(
+    "direction",
+    "arrival or departure",
+    cell => Direction.from_name(cell.lower_ascii()),
+  )
+}
+
+pub fn read_leg(cells: Cells) -> Leg {
+  Leg {
     airline: cells.required("airline", "letters and digits", parse_code),
     number: cells.required("flight", "a number from 1 to 9999", parse_flight_number),
     terminal: cells.required("terminal", "letters and digits", parse_code),
   }
+}
 
+fn read_flight(cells: Cells) -> Flight {
+  leg = read_leg(cells)
   (local, at) = cells.required(
     "time",
     "a whole minute of local time with its offset (not Z), like 2027-06-01T08:30+01:00",
@@ -51,7 +61,7 @@ fn read_flight(cells: Cells) -> Flight {
 
 const after_date = ascii_set("Tt ")
 
-fn parse_time(text: Str) -> (zone.LocalTime, Instant)? {
+pub fn parse_time(text: Str) -> (zone.LocalTime, Instant)? {
   parsed = try zone.parse_iso8601(text)
   (stamp, _tags) = text.cut('[')
 

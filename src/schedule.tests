@@ -1,0 +1,103 @@
+import ./input { Mistake }
+
+fn read_lines(lines: Str) -> Timetable { parse("{columns.join(",")}\n{lines}") }
+
+fn read_timetable(lines: Str) -> Timetable {
+  timetable.parse("direction,airline,flight,terminal,time\n{lines}")
+}
+
+test "a line stands for a timetable row on each of its days" {
+  expect read_lines("""
+    Arrival,ba,1403,5,2027-08-02,2027-08-09,1.3....,08:00+01:00
+    departure,BA,117,5,2027-08-04,2027-08-04,1234567,08:45+01:00
+    arrival,AA,100,t3,2027-08-01,2027-08-07,2,07:30-04:00
+    """)
+    == read_timetable("""
+      arrival,BA,1403,5,2027-08-02T08:00+01:00
+      arrival,BA,1403,5,2027-08-04T08:00+01:00
+      arrival,BA,1403,5,2027-08-09T08:00+01:00
+      departure,BA,117,5,2027-08-04T08:45+01:00
+      arrival,AA,100,T3,2027-08-03T07:30-04:00
+      """)
+}
+
+test "a schedule may have no lines" { expect read_lines("") == read_timetable("") }
+
+test "columns come in any order, and others are ignored" {
+  expect parse("""
+    time,days,gate,last_date,first_date,terminal,flight,airline,Direction
+    08:00+01:00, 1 ,A1,2027-08-02,2027-08-02,5,1,BA,arrival
+    """)
+    == read_timetable("arrival,BA,1,5,2027-08-02T08:00+01:00")
+}
+
+test "a timetable isn't taken for a schedule" {
+  expect parse("direction,airline,flight,terminal,time") fails Mistake {
+    message: "there's no column named first_date",
+    ..,
+  }
+}
+
+test "a time is anything that can follow the T in a timetable" {
+  written = each("08:15+01", "08:15 +0100", "08:15:00.000+01:00[Europe/London]", "0815+0100")
+  expect read_lines("arrival,BA,1,5,2027-08-02,2027-08-02,1,{written}")
+    == read_timetable("arrival,BA,1,5,2027-08-02T08:15+01:00")
+}
+
+test "a time that a timetable would refuse is refused, and so is one with a date" {
+  written = each(
+    "",
+    "08:15",
+    "0815",
+    "08-15",
+    "08+01:00",
+    "08:15Z",
+    "0815Z",
+    "08:15-00:00",
+    "08:15:30+01:00",
+    "T08:15+01:00",
+    "2027-08-02T08:15+01:00",
+  )
+  expect read_lines("arrival,BA,1,5,2027-08-02,2027-08-02,1,{written}") fails Mistake {
+    line: 2,
+    ..,
+  }
+}
+
+test "24:00 is on the day after the line's, even if that's after its last date" {
+  expect read_lines("arrival,BA,1,5,2027-08-02,2027-08-03,2,24:00+01:00")
+    == read_timetable("arrival,BA,1,5,2027-08-04T00:00+01:00")
+}
+
+test "each flight has to be in the years 0 to 9999, but only on the line's own days" {
+  // The last day of 9999 is a Friday.
+  expect read_lines("arrival,BA,1,5,9999-12-20,9999-12-31,4,24:00+00:00").arrivals.size == 2
+  expect read_lines("arrival,BA,1,5,9999-12-20,9999-12-31,5,24:00+00:00") fails Mistake {
+    line: 2,
+    ..,
+  }
+
+  expect read_lines("arrival,BA,1,5,0000-01-01,0000-01-09,1234567,00:30+01:00") fails Mistake {
+    line: 2,
+    ..,
+  }
+}
+
+test "a line needs both dates, in order, and one of its days between them" {
+  (period, message) = each(
+    (",2027-08-06,1", "first_date must be a date like 2027-03-28"),
+    ("2027-08-02,,1", "last_date must be a date like 2027-03-28"),
+    ("2027-08-03,2027-08-02,1234567", "first_date is after last_date"),
+    ("2027-08-02,2027-08-06,67", "the period has none of its days"),
+    (
+      "2027-08-02,2027-08-06,",
+      "days must be digits from 1 (Monday) to 7 (Sunday), none twice, like 1.3.5..",
+    ),
+  )
+  expect refusal("arrival,BA,1,5,{period},08:00+01:00") == Mistake { line: 2, message }
+}
+
+fn refusal(lines: Str) -> Mistake? {
+  _ = read_lines(lines) catch mistake { return mistake }
+  none
+}
