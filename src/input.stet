@@ -5,7 +5,7 @@ import csv
 pub data Mistake { line: Int? = none, message: Text }
 
 // One row of a CSV file.
-pub type Cells { names: [Text], row: [Text], line: Int }
+pub type Cells { names: [Text], row: [Text], pub readonly line: Int }
 
 // Returns the cell without the spaces around it.
 pub fn Cells.get(self, column: Str) -> Str {

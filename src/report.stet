@@ -6,7 +6,7 @@ import ./minimum_times { MinimumTimes }
 import ./old_lookup { OldTable }
 import ./row { Row }
 import ./ties
-import ./timetable { Flight, Instant, Timetable }
+import ./timetable { Instant, Timetable }
 import ./unmatched { Kind }
 
 fn time_of(row: Row) -> Text { "{row.minutes} min ({row.name})" }
@@ -54,10 +54,6 @@ pub fn journeys(times: MinimumTimes) -> Text {
   section("Concealed by the old order", examples) + tie_section(times)
 }
 
-fn clock(flight: Flight) -> Text {
-  "{flight.local.time.hour.zero_pad(2)}:{flight.local.time.minute.zero_pad(2)}"
-}
-
 // A connection's line, and the times of its arrival and its departure.
 data Listed { when: (Instant, Instant), line: Text }
 
@@ -65,7 +61,7 @@ fn describe(change: Change, timetable: Timetable) -> Listed {
   arrival = timetable.arrivals[change.arrival_at]
   departure = timetable.departures[change.departure_at]
   journey = compare.journey_of(arrival, departure)
-  stay = "{clock(arrival)} to {clock(departure)} ({change.gap} min)"
+  stay = "{arrival.clock()} to {departure.clock()} ({change.gap} min)"
   line = "{journey}, {stay}: old {time_of(change.old_row)}, new {time_of(change.new_row)}"
   Listed { when: (arrival.at, departure.at), line }
 }

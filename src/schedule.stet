@@ -2,24 +2,45 @@
 import time { DayNumber }
 import zone
 import ./input { Cells }
-import ./journey { Leg, parse_day }
+import ./journey { Code, FlightNumber, Leg, parse_day }
 import ./period { Period, parse_weekdays }
-import ./timetable { Flight, Instant, Timetable }
+import ./row { Span }
+import ./timetable { Direction, Flight, Instant, Timetable }
 
 const columns: [Str] = [
   "direction", "airline", "flight", "terminal", "first_date", "last_date", "days", "time",
 ]
 
+const max_days = 731
+
+// What no two lines may share. It has no terminal and no offset, since a line that changes one of
+// those has to replace the old line.
+data Slot { direction: Direction, airline: Code, number: FlightNumber, local: zone.LocalTime }
+
 // Returns the schedule written out.
 pub fn parse(text: Str) -> Timetable {
   var arrivals = List<Flight>(), departures = List<Flight>()
+  var season: Span? = none, line_of = Map<Slot, Int>()
   input.read_csv(text, columns, allows_other_columns: true, cells => {
     direction = timetable.read_direction(cells)
     leg = timetable.read_leg(cells)
-    days = read_period(cells).written_out()
+    period = read_period(cells)
+
+    // This comes first, so that a mistyped year isn't written out.
+    season = widened(season, period)
+      else fail cells.mistake("the schedule spans more than {max_days} days")
+
+    days = period.written_out()
     if days.is_empty() { fail cells.mistake("the period has none of its days") }
     for day in days {
       flight = read_flight(cells, leg, day)
+      slot = Slot { direction, airline: leg.airline, number: leg.number, local: flight.local }
+      if line_of.put(slot, cells.line) is some(earlier) {
+        what =
+          "{direction.name} {leg.airline}-{leg.number} at {flight.clock()} on {flight.local.date}"
+        fail cells.mistake("lines {earlier} and {cells.line} both give the {what}")
+      }
+
       match direction {
         :arrival => arrivals.push(flight)
         :departure => departures.push(flight)
@@ -28,6 +49,13 @@ pub fn parse(text: Str) -> Timetable {
   })
 
   Timetable(arrivals, departures)
+}
+
+// Returns the season with this period in it, or none if that's too long.
+fn widened(season: Span?, period: Period) -> Span? {
+  first = min(period.first, season?.first else period.first)
+  last = max(period.last, season?.last else period.last)
+  if last - first < max_days { Span { first, last } } else { none }
 }
 
 fn read_period(cells: Cells) -> Period {

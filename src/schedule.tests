@@ -1,4 +1,5 @@
 import ./input { Mistake }
+import ./wide_world { date_text }
 
 fn read_lines(lines: Str) -> Timetable { parse("{columns.join(",")}\n{lines}") }
 
@@ -100,4 +101,68 @@ test "a line needs both dates, in order, and one of its days between them" {
 fn refusal(lines: Str) -> Mistake? {
   _ = read_lines(lines) catch mistake { return mistake }
   none
+}
+
+test "two lines can't give the same flight, whatever their terminals and offsets" {
+  repeat = each(
+    "arrival,BA,1403,5,2027-10-31,2027-11-30,1234567,08:00+01:00",
+    "arrival,ba,01403,3,2027-10-31,2027-11-30,1234567,08:00:00+00:00",
+    "arrival,BA,1403,5,2027-10-25,2027-11-30,7,0800+0000",
+  )
+  expect refusal("""
+    arrival,BA,1403,5,2027-10-01,2027-10-31,1234567,08:00+01:00
+
+    departure,BA,117,5,2027-10-01,2027-10-30,1234567,08:45+01:00
+    {repeat}
+    """)
+    == Mistake {
+      line: 5,
+      message: "lines 2 and 5 both give the arrival BA-1403 at 08:00 on 2027-10-31",
+    }
+}
+
+test "24:00 is the same as the next day's 00:00, and not as that day's" {
+  midnight = "departure,BA,1,5,2027-08-02,2027-08-02,1,24:00+01:00"
+  expect refusal("{midnight}\ndeparture,BA,1,5,2027-08-03,2027-08-03,2,00:00+01:00") == Mistake {
+    line: 3,
+    message: "lines 2 and 3 both give the departure BA-1 at 00:00 on 2027-08-03",
+  }
+
+  expect refusal("{midnight}\ndeparture,BA,1,5,2027-08-02,2027-08-02,1,00:00+01:00") is none
+}
+
+test "lines may overlap if their direction, airline, number, days or clock time differ" {
+  other = each(
+    "departure,BA,1,5,2027-08-01,2027-08-31,135,08:00+01:00",
+    "arrival,AA,1,5,2027-08-01,2027-08-31,135,08:00+01:00",
+    "arrival,BA,2,5,2027-08-01,2027-08-31,135,08:00+01:00",
+    "arrival,BA,1,5,2027-08-01,2027-08-31,2467,08:00+01:00",
+    "arrival,BA,1,5,2027-08-31,2027-09-30,135,08:00+01:00",
+    "arrival,BA,1,5,2027-08-01,2027-08-31,135,07:00+00:00",
+  )
+  expect refusal("arrival,BA,1,5,2027-08-01,2027-08-31,135,08:00+01:00\n{other}") is none
+}
+
+const too_long: Text = "the schedule spans more than 731 days"
+
+test "a schedule may span 731 days and no more, even if no flight is on the last" {
+  expect refusal("arrival,BA,1,5,2027-01-01,2028-12-31,3,24:00+00:00") is none
+  period = each("2027-01-01,2029-01-01", "0000-01-01,9999-12-31")
+  expect refusal("arrival,BA,1,5,{period},3,08:00+00:00") == Mistake { line: 2, message: too_long }
+}
+
+type DayOfSeason = Int where 0 <= it <= 3
+
+// Each line is near one end of the limit or the other.
+test "the span is from the earliest first date to the latest last date" (
+  ends: [(Bool, DayOfSeason); 3],
+) {
+  days = ends.map(((is_late, day)) => if is_late { 729 + day } else { day })
+  var lines = ""
+  for at, day in days {
+    lines.add("arrival,BA,{at + 1},5,{date_text(day)},{date_text(day)},1234567,08:00+00:00\n")
+  }
+
+  is_too_long = days.any(first => days.any(last => last - first + 1 > 731))
+  expect refusal(lines)?.message == if is_too_long { too_long } else { none }
 }

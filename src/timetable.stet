@@ -16,6 +16,10 @@ pub type Direction = arrival | departure
 
 const columns: [Str] = ["direction", "airline", "flight", "terminal", "time"]
 
+pub fn Flight.clock(self) -> Text {
+  "{@local.time.hour.zero_pad(2)}:{@local.time.minute.zero_pad(2)}"
+}
+
 // Flights in the same minute keep their order.
 pub fn Timetable.new(take arrivals: List<Flight>, take departures: List<Flight>) -> Timetable {
   arrivals.sort_by_int(flight => flight.at)
