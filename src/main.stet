@@ -1,6 +1,7 @@
 // mct lookup TABLE ORDER DATE ARRIVAL DEPARTURE
 // mct journeys TABLE ORDER
 // mct compare TABLE ORDER TIMETABLE
+// mct season TABLE ORDER SCHEDULE
 import cli
 import io
 import system
@@ -9,6 +10,7 @@ import ./input { Mistake }
 import ./journey { Journey, Leg }
 import ./minimum_times { MinimumTimes }
 import ./report
+import ./schedule
 import ./table_file
 import ./timetable
 
@@ -22,6 +24,8 @@ type Command =
   | journeys(table: cli.File, order: cli.File)
   // list the timetable's connections that become possible or too tight
   | compare(table: cli.File, order: cli.File, timetable: cli.File)
+  // list a schedule's connections that become possible or too tight, gathered into periods
+  | season(table: cli.File, order: cli.File, schedule: cli.File)
 
 Options is cli.Cli { command as "COMMAND" }
 
@@ -49,6 +53,10 @@ fn run(command: Command) -> Text {
     :journeys(table, order) => report.journeys(read_times(table, order))
     :compare(table, order, flights) =>
       report.comparison(read_times(table, order), read_file(flights, text => timetable.parse(text)))
+    :season(table, order, lines) => report.season_comparison(
+      read_times(table, order),
+      read_file(lines, text => schedule.parse(text)),
+    )
   }
 }
 

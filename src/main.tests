@@ -6,12 +6,18 @@ import ./wide_world { WideWorld, with_full_ranges }
 const example_table: Str = embed "../example/table.csv"
 const example_order: Str = embed "../example/order.txt"
 const example_timetable: Str = embed "../example/timetable.csv"
+const example_schedule: Str = embed "../example/schedule.csv"
 
 fn with_example(scene: fn()) {
   scenarios.run(
     main,
     autostart: false,
-    files: [("table", example_table), ("order", example_order), ("timetable", example_timetable)],
+    files: [
+      ("table", example_table),
+      ("order", example_order),
+      ("timetable", example_timetable),
+      ("schedule", example_schedule),
+    ],
     scene,
   )
 }
@@ -293,6 +299,156 @@ test "an empty timetable has no changes, and none of the table's codes" with sce
       "Now possible: 0",
       "Now too tight: 0",
     ]
+  })
+}
+
+fn write_schedule(lines: Str) {
+  write_file("schedule", "{example_schedule.lines()[0]}\n{lines}")
+}
+
+test "season gathers connections by their rows, and into periods" with scenarios {
+  with_example(() => {
+    expect run_command("season table order schedule") == printed("""
+      Now possible: 21
+        old 60 min (within-5), new 45 min (ba-shuttle): 21
+          BA-1403@5 BA-117@5, 08:00 to 08:45 (45 min): 2027-08-02 to 2027-08-17, days 12345..
+          BA-1403@5 BA-117@5, 08:00 to 08:45 (45 min): 2027-08-19 to 2027-08-31, days 12345..
+      Now too tight: 20
+        old 90 min (3-to-5), new 120 min (summer-works): 13
+          AA-100@3 BA-175@5, 07:30 to 09:00 (90 min): 2027-08-02 to 2027-08-30, days 1.3.5..
+        old 90 min (3-to-5), new 105 min (train-closed): 7
+          AA-100@3 BA-175@5, 07:30 to 09:00 (90 min): 2027-09-01 to 2027-09-15, days 1.3.5..
+      Equally specific rows that disagree: 1
+        120 min (summer-works) over 105 min (train-closed), as on 2027-08-15 OTHER-1@3 OTHER-1@5
+      """)
+  })
+}
+
+test "a recurring connection has the dates and days of its arrival" with scenarios {
+  with_example(() => {
+    write_schedule("""
+      arrival,AA,100,3,2027-08-20,2027-09-07,27,23:30+01:00
+      arrival,AA,102,3,2027-08-24,2027-08-31,2,24:00+01:00
+      departure,BA,15,5,2027-08-23,2027-09-06,13,01:15+01:00
+      departure,BA,17,5,2027-08-25,2027-09-01,3,01:40+01:00
+      """)
+    expect run_command("season table order schedule") == printed("""
+      Now possible: 0
+      Now too tight: 6
+        old 90 min (3-to-5), new 120 min (summer-works): 5
+          AA-100@3 BA-15@5, 23:30 to 01:15 (105 min): 2027-08-22 to 2027-08-31, days .2....7
+          AA-102@3 BA-17@5, 00:00 to 01:40 (100 min): 2027-08-25
+        old 90 min (3-to-5), new 105 min (train-closed): 1
+          AA-102@3 BA-17@5, 00:00 to 01:40 (100 min): 2027-09-01
+      Equally specific rows that disagree: 1
+        120 min (summer-works) over 105 min (train-closed), as on 2027-08-15 OTHER-1@3 OTHER-1@5
+      """)
+  })
+}
+
+test "a connection recurs across a change of the clocks, as long as its gap stays" with scenarios {
+  with_example(() => {
+    write_table("""
+      standard,,,,,,,,,60
+      night,3,,,5,,,,,180
+      """)
+    write_schedule("""
+      arrival,AA,100,3,2027-10-25,2027-10-31,1234567,00:45+01:00
+      arrival,AA,100,3,2027-11-01,2027-11-07,1234567,00:45+00:00
+      departure,BA,15,5,2027-10-25,2027-10-30,1234567,02:15+01:00
+      departure,BA,15,5,2027-10-31,2027-11-07,1234567,02:15+00:00
+      arrival,AA,104,3,2027-10-25,2027-10-30,1234567,08:00+01:00
+      arrival,AA,104,3,2027-10-31,2027-11-07,1234567,08:00+00:00
+      departure,BA,19,5,2027-10-25,2027-10-30,1234567,09:00+01:00
+      departure,BA,19,5,2027-10-31,2027-11-07,1234567,09:00+00:00
+      """)
+    expect run_command("season table order schedule") == printed("""
+      Now possible: 0
+      Now too tight: 28
+        old 60 min (standard), new 180 min (night): 28
+          AA-100@3 BA-15@5, 00:45 to 02:15 (90 min): 2027-10-25 to 2027-11-06, days 123456.
+          AA-100@3 BA-15@5, 00:45 to 02:15 (90 min): 2027-11-07
+          AA-100@3 BA-15@5, 00:45 to 02:15 (150 min): 2027-10-31
+          AA-104@3 BA-19@5, 08:00 to 09:00 (60 min): 2027-10-25 to 2027-11-07, days 1234567
+      Equally specific rows that disagree: 0
+      """)
+  })
+}
+
+test "equal groups go by name, and flight numbers by value" with scenarios {
+  with_example(() => {
+    write_table("""
+      standard,,,,,,,,,60
+      zulu,,,,,BA,,,,30
+      alpha,,,,,U2,,,,30
+      no-connection,,,,,QR,4,,,9999
+      """)
+    write_schedule("""
+      arrival,LH,1000,2,2027-03-01,2027-03-08,1,10:00+00:00
+      arrival,lh,900,2,2027-03-01,2027-03-08,1,10:05+00:00
+      departure,BA,20,2,2027-03-01,2027-03-08,1,10:35+00:00
+      departure,U2,8,2,2027-03-01,2027-03-08,1,10:40+00:00
+      departure,QR,4,2,2027-03-03,2027-03-03,3,10:00+00:00
+      """)
+    expect run_command("season table order schedule") == printed("""
+      Now possible: 8
+        old 60 min (standard), new 30 min (alpha): 4
+          LH-900@2 U2-8@2, 10:05 to 10:40 (35 min): 2027-03-01 to 2027-03-08, days 1......
+          LH-1000@2 U2-8@2, 10:00 to 10:40 (40 min): 2027-03-01 to 2027-03-08, days 1......
+        old 60 min (standard), new 30 min (zulu): 4
+          LH-900@2 BA-20@2, 10:05 to 10:35 (30 min): 2027-03-01 to 2027-03-08, days 1......
+          LH-1000@2 BA-20@2, 10:00 to 10:35 (35 min): 2027-03-01 to 2027-03-08, days 1......
+      Now too tight: 2
+        old 60 min (standard), new 9999 min (no-connection): 2
+          LH-900@2 QR-4@2, 10:05 to 10:00 (2875 min): 2027-03-01
+          LH-1000@2 QR-4@2, 10:00 to 10:00 (2880 min): 2027-03-01
+      Equally specific rows that disagree: 0
+      """)
+  })
+}
+
+test "a season may have 731 days, and begins with the codes that only one file has" with scenarios {
+  with_example(() => {
+    write_schedule("""
+      arrival,BA,1403,5,2027-01-01,2028-12-31,1234567,08:00+00:00
+      departure,BA,117,5,2027-01-01,2028-12-31,1234567,08:45+00:00
+      arrival,AA,100,T3,2027-06-01,2027-08-31,67,07:00+00:00
+      """)
+    expect run_command("season table order schedule") == printed("""
+      Codes that only one file has: 2
+        terminal 3 is only in the table
+        terminal T3 is only in the timetable
+      Now possible: 731
+        old 60 min (within-5), new 45 min (ba-shuttle): 731
+          BA-1403@5 BA-117@5, 08:00 to 08:45 (45 min): 2027-01-01 to 2028-12-31, days 1234567
+      Now too tight: 0
+      Equally specific rows that disagree: 1
+        120 min (summer-works) over 105 min (train-closed), as on 2027-08-15 OTHER-1@3 OTHER-1@5
+      """)
+  })
+}
+
+test "a bad schedule is refused, with its line" with scenarios {
+  with_example(() => {
+    write_schedule("""
+      arrival,BA,1403,5,2027-01-01,2027-03-27,1234567,08:00+00:00
+      departure,BA,117,5,2028-10-29,2029-01-01,1234567,08:45+00:00
+      """)
+    expect run_command("season table order schedule")
+      == refused("schedule:3: the schedule spans more than 731 days")
+    write_schedule("""
+      arrival,BA,1403,5,2027-10-01,2027-10-31,1234567,08:00+01:00
+      departure,BA,117,5,2027-10-01,2027-10-30,1234567,08:45+01:00
+      arrival,BA,1403,5,2027-10-31,2027-11-30,1234567,08:00+00:00
+      """)
+    expect run_command("season table order schedule")
+      == refused("schedule:4: lines 2 and 4 both give the arrival BA-1403 at 08:00 on 2027-10-31")
+    write_schedule("""
+      arrival,BA,1403,5,2027-08-02,2027-08-31,12345,08:00+01:00
+      departure,BA,117,5,2027-08-02,2027-08-06,67,08:45+01:00
+      """)
+    expect run_command("season table order schedule")
+      == refused("schedule:3: the period has none of its days")
   })
 }
 

@@ -1,12 +1,15 @@
 // Words the answer to each command.
-import ./compare { Change }
+import time { TimeOfDay }
+import ./compare { Change, Effect }
 import ./concealed
-import ./journey { Journey }
+import ./journey { Journey, Leg }
 import ./minimum_times { MinimumTimes }
 import ./old_lookup { OldTable }
+import ./period
 import ./row { Row }
+import ./season { Group }
 import ./ties
-import ./timetable { Instant, Timetable }
+import ./timetable { Instant, Timetable, clock }
 import ./unmatched { Kind }
 
 fn time_of(row: Row) -> Text { "{row.minutes} min ({row.name})" }
@@ -54,6 +57,10 @@ pub fn journeys(times: MinimumTimes) -> Text {
   section("Concealed by the old order", examples) + tie_section(times)
 }
 
+fn describe_stay(arrives: TimeOfDay, departs: TimeOfDay, gap: Int) -> Text {
+  "{clock(arrives)} to {clock(departs)} ({gap} min)"
+}
+
 // A connection's line, and the times of its arrival and its departure.
 data Listed { when: (Instant, Instant), line: Text }
 
@@ -61,7 +68,7 @@ fn describe(change: Change, timetable: Timetable) -> Listed {
   arrival = timetable.arrivals[change.arrival_at]
   departure = timetable.departures[change.departure_at]
   journey = compare.journey_of(arrival, departure)
-  stay = "{arrival.clock()} to {departure.clock()} ({change.gap} min)"
+  stay = describe_stay(arrival.local.time, departure.local.time, change.gap)
   line = "{journey}, {stay}: old {time_of(change.old_row)}, new {time_of(change.new_row)}"
   Listed { when: (arrival.at, departure.at), line }
 }
@@ -95,5 +102,45 @@ pub fn comparison(times: MinimumTimes, timetable: Timetable) -> Text {
   code_section(times, timetable)
     + section("Now possible", in_time_order(possible))
     + section("Now too tight", in_time_order(too_tight))
+    + tie_section(times)
+}
+
+fn leg_order(leg: Leg) -> (Str, Int, Str) { (leg.airline, leg.number, leg.terminal) }
+
+fn describe_group(group: Group) -> Text {
+  var text = "  old {time_of(group.old_row)}, new {time_of(group.new_row)}: {group.count()}\n"
+  connections = group.dates.keys().sorted_by(each => {
+    (leg_order(each.arrival), leg_order(each.departure), each.arrives, each.departs, each.gap)
+  })
+
+  for each in connections {
+    stay = describe_stay(each.arrives, each.departs, each.gap)
+
+    // Dates are all as wide, so these sort by value.
+    for dates in period.from_dates(group.dates[each]).map(found => "{found}").sorted() {
+      text.add("    {each.arrival} {each.departure}, {stay}: {dates}\n")
+    }
+  }
+
+  text
+}
+
+fn gathered_section(title: Str, groups: [Group], effect: Effect) -> Text {
+  var count = 0, text = ""
+  for group in groups {
+    if group.effect != effect { continue }
+    count += group.count()
+    text.add(describe_group(group))
+  }
+
+  "{title}: {count}\n{text}"
+}
+
+pub fn season_comparison(times: MinimumTimes, timetable: Timetable) -> Text {
+  var groups = season.gather(times, timetable)
+  groups.sort_by(group => (-group.count(), group.old_row.name[..], group.new_row.name[..]))
+  code_section(times, timetable)
+    + gathered_section("Now possible", groups, :now_possible)
+    + gathered_section("Now too tight", groups, :now_too_tight)
     + tie_section(times)
 }

@@ -36,9 +36,10 @@ pub fn parse(text: Str) -> Timetable {
       flight = read_flight(cells, leg, day)
       slot = Slot { direction, airline: leg.airline, number: leg.number, local: flight.local }
       if line_of.put(slot, cells.line) is some(earlier) {
-        what =
-          "{direction.name} {leg.airline}-{leg.number} at {flight.clock()} on {flight.local.date}"
-        fail cells.mistake("lines {earlier} and {cells.line} both give the {what}")
+        what = "{direction.name} {leg.airline}-{leg.number} at {timetable.clock(flight.local.time)}"
+        fail cells.mistake(
+          "lines {earlier} and {cells.line} both give the {what} on {flight.local.date}"
+        )
       }
 
       match direction {

@@ -1,4 +1,5 @@
 // The flights that arrive at the airport and leave it.
+import time { TimeOfDay }
 import zone
 import ./input { Cells }
 import ./journey { Leg, parse_code, parse_flight_number }
@@ -16,9 +17,7 @@ pub type Direction = arrival | departure
 
 const columns: [Str] = ["direction", "airline", "flight", "terminal", "time"]
 
-pub fn Flight.clock(self) -> Text {
-  "{@local.time.hour.zero_pad(2)}:{@local.time.minute.zero_pad(2)}"
-}
+pub fn clock(local: TimeOfDay) -> Text { "{local.hour.zero_pad(2)}:{local.minute.zero_pad(2)}" }
 
 // Flights in the same minute keep their order.
 pub fn Timetable.new(take arrivals: List<Flight>, take departures: List<Flight>) -> Timetable {
@@ -73,8 +72,8 @@ pub fn parse_time(text: Str) -> (zone.LocalTime, Instant)? {
   if parsed.offset == 0 and not stamp.has('+') { return none }
 
   // ISO 8601 lets the minutes be left out, which would make 08-15 mean 08:00 at an offset of -15.
-  clock = try stamp.split_in(after_date).get(1)
-  if clock.get(2) is not some(':' | '0'..='9') { return none }
+  time_of_day = try stamp.split_in(after_date).get(1)
+  if time_of_day.get(2) is not some(':' | '0'..='9') { return none }
 
   micros = (try parsed.moment()).micros()
   if micros % 1m.micros() != 0 or parsed.extra_nanos != 0 { return none }
