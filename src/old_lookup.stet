@@ -8,8 +8,9 @@ pub foreign type OldTable
 pub port OldLookup {
   OldTable.load(rows: [Row]) -> OldTable
 
-  // Returns the position of the first row that matches, or none if no row does.
-  OldTable.first_match(self, journey: Journey) readonly -> Size?
+  // Returns the position of the first row that matches, or none if no row does. It isn't
+  // `readonly`, so that old_answers.stet can remember what it returns.
+  OldTable.first_match(self, journey: Journey) -> Size?
 }
 
 pub spec fn is_first_match(rows: [Row], at: Int, journey: Journey) -> Bool {

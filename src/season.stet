@@ -3,6 +3,8 @@ import time { DayNumber, TimeOfDay }
 import ./compare { Change, Effect }
 import ./journey { Leg }
 import ./minimum_times { MinimumTimes }
+import ./old_answers { OldAnswers }
+import ./old_lookup { OldLookup }
 import ./row { Row }
 import ./timetable { Timetable }
 
@@ -48,6 +50,9 @@ fn add(edit groups: Map<(Text, Text), Group>, change: Change, timetable: Timetab
 
 pub fn gather(times: MinimumTimes, timetable: Timetable) -> List<Group> {
   var groups = Map<(Text, Text), Group>()
-  compare.each_change(times, timetable, change => add(edit groups, change, timetable))
+  with OldLookup = OldAnswers(times.rows) {
+    compare.each_change(times, timetable, change => add(edit groups, change, timetable))
+  }
+
   groups.values()
 }

@@ -1,0 +1,63 @@
+import random
+import ./row { Side }
+import ./small_world { SmallTable, all_journeys, model_covers }
+
+test "each answer is the first matching row, whatever was asked before" (
+  drawn: SmallTable,
+  seed: u16,
+) {
+  rows = drawn.times().rows
+  var journeys = all_journeys(), rng = random.new(seed)
+
+  // These still differ in every field, and each pair of flights comes up on every day.
+  journeys.retain(each => {
+    [each.arrival, each.departure].all(
+      leg => leg.airline < "C" and leg.terminal < "C" and leg.number < 3
+    )
+  })
+
+  rng.shuffle(edit journeys)
+  old_table = OldTable.load(rows)
+  with OldLookup = OldAnswers(rows) {
+    for journey in journeys {
+      expect old_table.find(journey) == rows.find_where(row => model_covers(row, journey))
+    }
+  }
+}
+
+// Passes its calls on to the C code.
+type Counter { calls: Int = 0 }
+
+Counter is OldLookup {
+  forward load
+
+  fn first_match(edit self, table: OldTable, journey: Journey) -> Size? {
+    @calls += 1
+    table.first_match(journey)
+  }
+}
+
+test "the C code is only asked again when a row that matters begins or ends" {
+  rows: List<Row> = [
+    Row {
+      name: "other-airline",
+      departure: Side { airline: "AA" },
+      days: Span { first: 30, last: 40 },
+      minutes: 1,
+    },
+    Row { name: "works", days: Span { first: 10, last: 20 }, minutes: 2 },
+    Row { name: "standard", minutes: 3 },
+    Row { name: "buried", days: Span { first: 50, last: 60 }, minutes: 4 },
+  ]
+  leg = Leg { airline: "BA", number: 1, terminal: "5" }
+  old_table = OldTable.load(rows)
+  var counter = Counter {}
+  with OldLookup = edit counter, OldLookup = OldAnswers(rows) {
+    for day in 0..210 {
+      expect old_table.find(Journey { day, arrival: leg, departure: leg })
+        == if 10 <= day <= 20 { 1 } else { 2 }
+    }
+  }
+
+  expect counter.calls == 3
+}
