@@ -1,6 +1,10 @@
 // These tests run the real main on a simulated machine, with the real C code.
+import time
 import server/scenarios { CommandResult, run_command, start_command, write_file }
-import ./model_report { model_comparison, model_journey, model_journeys, model_lookup }
+import ./model_report {
+  model_comparison, model_journey, model_journeys, model_lookup, model_season,
+}
+import ./wide_season { WideSeason }
 import ./wide_world { WideWorld, with_full_ranges }
 
 const example_table: Str = embed "../example/table.csv"
@@ -498,6 +502,101 @@ test "compare prints what the model does, whichever codes each file has" (seed: 
   })
 }
 
+fn with_season(season: WideSeason, scene: fn()) {
+  scenarios.run(main, autostart: false, () => {
+    for (name, text) in season.written_out().files() { write_file(name, text) }
+    write_file("schedule", season.schedule_file())
+    scene()
+  })
+}
+
+test "season prints what the model does" (seed: u16) with scenarios {
+  season = WideSeason(seed)
+  with_season(season, () => {
+    expect run_command("season table order schedule")
+      == CommandResult { stdout: model_season(season.written_out()) }
+  })
+}
+
+// Turns a season's report into the lines that `compare` prints, though not in its order.
+fn written_out(report: Str) -> List<Text> {
+  var lines = List<Text>(), times = ""
+  for line in report.lines() {
+    if line.starts_with("  old ") {
+      times = "{line.cut_last(':').0.trim()}"
+    } else if line.starts_with("    ") {
+      (connection, some(dates)) = line.trim().cut_text(": ") else panic("it has dates")
+      words = dates.replace(",", "").words().map(word => "{word}")
+      first = time.Date.parse(words[0]) else panic("it's a date")
+      last = time.Date.parse(words.get(2) else words[0]) else panic("it's a date")
+      for date in first.through(last) {
+        if words.size == 1 or words[4].contains("{date.weekday()}") {
+          lines.push("  {date} {connection}: {times}")
+        }
+      }
+    } else {
+      lines.push(line)
+    }
+  }
+
+  lines
+}
+
+// Sorts the lines within each section.
+fn sorted_sections(lines: [Text]) -> List<Text> {
+  var title = "", titled = List<Text>()
+  for line in lines {
+    if not line.starts_with(" ") { title = line }
+    titled.push("{title}{line}")
+  }
+
+  titled.sorted()
+}
+
+fn expect_the_connections_of_compare() {
+  listed = run_command("compare table order timetable").stdout.lines().map(line => "{line}")
+  expect not listed.is_empty()
+  expect sorted_sections(written_out(run_command("season table order schedule").stdout))
+    == sorted_sections(listed)
+}
+
+test "writing out season's periods gives just the connections that compare lists" (seed: u16)
+    with scenarios {
+  with_season(WideSeason(seed), expect_the_connections_of_compare)
+}
+
+test "a connection that compare lists twice is in two periods" with scenarios {
+  with_example(() => {
+    // The two departures are at the same instant, but on different local dates.
+    write_schedule("""
+      arrival,BA,1403,5,2027-08-02,2027-08-09,1,08:00-10:00
+      departure,BA,117,5,2027-08-02,2027-08-09,1,08:45-10:00
+      departure,BA,117,5,2027-08-10,2027-08-10,2,08:45+14:00
+      """)
+    write_timetable("""
+      arrival,BA,1403,5,2027-08-02T08:00-10:00
+      arrival,BA,1403,5,2027-08-09T08:00-10:00
+      departure,BA,117,5,2027-08-02T08:45-10:00
+      departure,BA,117,5,2027-08-09T08:45-10:00
+      departure,BA,117,5,2027-08-10T08:45+14:00
+      """)
+    expect run_command("season table order schedule").stdout.contains("Now possible: 3\n")
+    expect_the_connections_of_compare()
+  })
+}
+
+test "shuffling and splitting the schedule's lines never changes the report" (
+  seed: u16,
+  change: u16,
+) with scenarios {
+  season = WideSeason(seed)
+  with_season(season, () => {
+    before = run_command("season table order schedule")
+    write_file("schedule", season.rearranged(change).schedule_file())
+    expect before.exit_code == 0 and run_command("season table order schedule") == before
+  })
+}
+
 test "a mistake is reported with its file and line" with scenarios {
   with_example(() => {
     journey = "2027-03-01 BA-1@5 BA-2@5"
@@ -530,14 +629,22 @@ test "a reader that goes away ends the tool with 141" with scenarios {
 // Changes one byte of one of the example's files, or truncates the file there.
 test "damaged input is answered or refused, and never crashes" (position: u16, new_byte: u8?)
     with scenarios {
-  (name, text) =
-    each(("table", example_table), ("order", example_order), ("timetable", example_timetable))
+  (name, text) = each(
+    ("table", example_table),
+    ("order", example_order),
+    ("timetable", example_timetable),
+    ("schedule", example_schedule),
+  )
   var damaged = copy text.bytes
   at = Int(position) % damaged.size
   if new_byte is some(byte) { damaged[at] = byte } else { damaged.truncate(at) }
   with_example(() => {
     write_file(name, damaged)
-    for command in ["journeys table order", "compare table order timetable"] {
+    for command in [
+      "journeys table order",
+      "compare table order timetable",
+      "season table order schedule",
+    ] {
       result = run_command(command)
       if result.exit_code == 0 {
         expect result.stdout.contains("Equally specific rows") and result.stderr == ""

@@ -2,6 +2,7 @@
 import ./concealed
 import ./journey { Journey, Leg }
 import ./minimum_times { MinimumTimes }
+import ./model_period { model_periods }
 import ./row { Row }
 import ./small_world { model_covers, model_finalists, model_new_row }
 import ./ties
@@ -103,5 +104,66 @@ pub fn model_comparison(world: WideWorld) -> Text {
   model_codes(world)
     + model_section("Now possible", possible)
     + model_section("Now too tight", too_tight)
+    + model_ties(world.times)
+}
+
+// A connection that changes. `order` has the values that `shown` has, from left to right.
+data Dated {
+  is_allowed: Bool,
+  names: (Text, Text),
+  times: Text,
+  order: ((Text, Int, Text), (Text, Int, Text), Text, Text, Int),
+  shown: Text,
+  day: Int,
+}
+
+fn model_changes(world: WideWorld) -> List<Dated> {
+  var changes = List<Dated>()
+  for arrival in world.arrivals {
+    for departure in world.departures {
+      (a, b, gap) = (arrival.leg, departure.leg, departure.at() - arrival.at())
+      journey = Journey { day: arrival.day(), arrival: a, departure: b }
+      (old_row, new_row) =
+        (model_old_row(world.times, journey), model_new_row(world.times, journey))
+      if (gap >= old_row.minutes) == (gap >= new_row.minutes) { continue }
+      changes.push(Dated {
+        is_allowed: gap >= new_row.minutes,
+        names: (old_row.name, new_row.name),
+        times: model_times(world.times, journey),
+        order: (
+          (a.airline, a.number, a.terminal),
+          (b.airline, b.number, b.terminal),
+          arrival.clock(),
+          departure.clock(),
+          gap,
+        ),
+        shown: "{model_leg(a)} {model_leg(b)}, {arrival.clock()} to {departure.clock()} ({gap} min)",
+        day: arrival.day(),
+      })
+    }
+  }
+
+  changes
+}
+
+fn model_gathered(title: Str, changes: [Dated]) -> Text {
+  var text = "{title}: {changes.size}\n"
+  groups = changes.group_by(each => each.names).values()
+  for group in groups.sorted_by(members => (-members.size, members[0].names)) {
+    text.add("  {group[0].times}: {group.size}\n")
+    for shown, same in group.sorted_by(each => each.order).group_by(each => each.shown) {
+      for dates in model_periods(same.map(each => each.day)) { text.add("    {shown}: {dates}\n") }
+    }
+  }
+
+  text
+}
+
+// `world` has the schedule written out.
+pub fn model_season(world: WideWorld) -> Text {
+  changes = model_changes(world)
+  model_codes(world)
+    + model_gathered("Now possible", changes.filter(each => each.is_allowed))
+    + model_gathered("Now too tight", changes.filter(each => not each.is_allowed))
     + model_ties(world.times)
 }

@@ -82,7 +82,7 @@ pub fn WideFlight.at(self) -> Int { @local - @offset }
 
 pub fn WideFlight.day(self) -> Int { @local.floor_div(day) }
 
-fn WideFlight.is_in_range(self) -> Bool {
+pub fn WideFlight.is_in_range(self) -> Bool {
   all_days.has(@day()) and all_days.has(@at().floor_div(day))
 }
 
@@ -142,9 +142,12 @@ pub fn WideFlight.clock(self) -> Text { hours_and_minutes(@local.floor_mod(day))
 
 pub fn date_text(number: Int) -> Text { "{time.Date.from_day_number(number)}" }
 
+pub fn WideFlight.time(self) -> Text {
+  "{@clock()}{if @offset < 0 { "-" } else { "+" }}{hours_and_minutes(@offset.abs())}"
+}
+
 fn WideFlight.line(self, direction: Str) -> Text {
-  offset = "{if @offset < 0 { "-" } else { "+" }}{hours_and_minutes(@offset.abs())}"
-  "{direction},{@leg.airline},{@leg.number},{@leg.terminal},{date_text(@day())}T{@clock()}{offset}\n"
+  "{direction},{@leg.airline},{@leg.number},{@leg.terminal},{date_text(@day())}T{@time()}\n"
 }
 
 fn side_cells(side: Side) -> Text {
