@@ -411,6 +411,34 @@ test "equal groups go by name, and flight numbers by value" with scenarios {
   })
 }
 
+test "equal groups go by the old row's name first, and capitals come first" with scenarios {
+  with_example(() => {
+    write_table("""
+      a-old,,AA,,,,,,,60
+      Z-old,,BA,,,,,,,60
+      a-new,,BA,1,,,,,,30
+      z-new,,AA,1,,,,,,30
+      Y-new,,AA,2,,,,,,30
+      z-too,,BA,2,,,,,,30
+      standard,,,,,,,,,75
+      """)
+    write_schedule("""
+      arrival,AA,1,5,2027-08-02,2027-08-02,1,08:00+01:00
+      arrival,AA,2,5,2027-08-02,2027-08-02,1,08:00+01:00
+      arrival,BA,1,5,2027-08-02,2027-08-02,1,08:00+01:00
+      arrival,BA,2,5,2027-08-02,2027-08-02,1,08:00+01:00
+      departure,BA,3,5,2027-08-02,2027-08-02,1,08:45+01:00
+      """)
+    report = run_command("season table order schedule").stdout
+    expect report.lines().filter(line => line.starts_with("  old ")) == [
+      "  old 60 min (Z-old), new 30 min (a-new): 1",
+      "  old 60 min (Z-old), new 30 min (z-too): 1",
+      "  old 60 min (a-old), new 30 min (Y-new): 1",
+      "  old 60 min (a-old), new 30 min (z-new): 1",
+    ]
+  })
+}
+
 test "a season may have 731 days, and begins with the codes that only one file has" with scenarios {
   with_example(() => {
     write_schedule("""
