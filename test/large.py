@@ -1,5 +1,6 @@
 #!/usr/bin/env python3
 """Runs the built program on a hub's worth of data, and checks it with a separate implementation."""
+import datetime
 import os
 import random
 import re
@@ -182,3 +183,53 @@ misses = [{"departure_flights": (unused, unused)}, {"arrival_airline": "QR"}, {"
           {"departure_airline": airline, "departure_flights": (number, number),
            "departure_terminal": "3" if terminal == "2" else "2"}]
 expect_no_cost(rows[-600:], [{"name": f"miss{at}", "minutes": 2**63 - 1, **cells} for at, cells in enumerate(misses)])
+
+
+def dates_from(first, last):
+    first, last = (datetime.date.fromisoformat(day).toordinal() for day in (first, last))
+    return [datetime.date.fromordinal(day) for day in range(first, last + 1)]
+
+
+def run_season(first, last):
+    """Runs the hub's flights daily, checks the counts, and returns each section's June written out."""
+    with open("schedule.csv", "w") as file:
+        print("direction,airline,flight,terminal,first_date,last_date,days,time", file=file)
+        for direction, flights in (("arrival", arrivals), ("departure", departures)):
+            for flight in flights:
+                print(direction, *flight[:3], first, last, 1234567, f"{clock(flight)}+01:00", sep=",", file=file)
+    start = time.monotonic()
+    output = subprocess.check_output([os.environ["PROGRAM"], "season", "usual.csv", "order.txt", "schedule.csv"], text=True)
+    seconds = time.monotonic() - start
+    sections = []
+    for section in re.split(r"\n(?=\S)", output)[-3:-1]:
+        title, *groups = re.split(r"\n  (?=\S)", section)
+        june, total = [], 0
+        for group in groups:
+            heading, *lines = group.split("\n    ")
+            pair, count = heading.split(": ")
+            found = 0
+            for line in lines:
+                stay, since, until, weekdays = re.fullmatch(r"(.*): (\S+)(?: to (\S+), days (.{7}))?", line).groups()
+                dates = [day for day in dates_from(since, until or since) if not until or weekdays[day.weekday()] != "."]
+                june += [f"{day} {stay}: {pair}" for day in dates if (day.year, day.month) == (2027, 6)]
+                found += len(dates)
+            assert found == int(count), heading
+            total += found
+        assert title.endswith(f": {total}"), title
+        sections.append(sorted(june))
+    return sections, seconds
+
+
+# A season's June is what `compare` lists for June. No connection here is overnight.
+start = time.monotonic()
+june = [sorted(lines) for lines in run("compare", "usual.csv", "order.txt", "hub-month.csv")[-3:-1]]
+month_seconds = time.monotonic() - start
+assert all(june)
+found, seconds = run_season("2027-03-28", "2027-10-23")
+assert found == june
+
+# Those 210 days take no longer than `compare` does on 30 days, seven times over.
+assert seconds <= 7 * month_seconds, (seconds, month_seconds)
+
+# This is the longest season that's allowed.
+assert run_season("2027-01-01", "2028-12-31")[0] == june
