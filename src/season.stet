@@ -30,7 +30,42 @@ pub data Group {
 pub fn Group.count(self) -> Int { @dates.map((_, days) => days.size).sum() }
 
 // The key is the old row's name and the new row's, since no two rows have the same one.
-fn add(edit groups: Map<(Text, Text), Group>, change: Change, timetable: Timetable) {
+type Groups = Map<(Text, Text), Group>
+
+spec fn dates_of(groups: Groups, names: (Text, Text), recurring: Recurring) -> [DayNumber] {
+  group = groups.get(names) else return []
+  group.dates.get(recurring) else []
+}
+
+spec fn is_one_of(
+  change: Change,
+  timetable: Timetable,
+  names: (Text, Text),
+  recurring: Recurring,
+) -> Bool {
+  arrival = timetable.arrivals.get(change.arrival_at) else return false
+  departure = timetable.departures.get(change.departure_at) else return false
+  names.0 == change.old_row.name
+    and names.1 == change.new_row.name
+    and recurring.arrival == arrival.leg
+    and recurring.departure == departure.leg
+    and recurring.arrives == arrival.local.time
+    and recurring.departs == departure.local.time
+    and recurring.gap == change.gap
+}
+
+fn add(edit groups: Groups, change: Change, timetable: Timetable) {
+  // The change's own recurring connection gets the date of its arrival, and no other gets any.
+  claim every names: (Text, Text), each: Recurring {
+    dates_of(groups, names, each)
+      == dates_of(old groups, names, each)
+        + if is_one_of(change, timetable, names, each) {
+          [timetable.arrivals[change.arrival_at].local.date.day_number()]
+        } else {
+          []
+        }
+  }
+
   arrival = timetable.arrivals[change.arrival_at]
   departure = timetable.departures[change.departure_at]
   recurring = Recurring {
@@ -49,7 +84,7 @@ fn add(edit groups: Map<(Text, Text), Group>, change: Change, timetable: Timetab
 }
 
 pub fn gather(times: MinimumTimes, timetable: Timetable) -> List<Group> {
-  var groups = Map<(Text, Text), Group>()
+  var groups: Groups = Map()
   with OldLookup = OldAnswers(times.rows) {
     compare.each_change(times, timetable, change => add(edit groups, change, timetable))
   }
