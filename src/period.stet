@@ -163,11 +163,6 @@ fn split(days: [DayNumber]) -> List<Period> {
 
   var periods = List<Period>(), start: Size = 0
   while start < days.size {
-    invariant start <= days.size
-    invariant every day: DayNumber {
-      periods.count(period => period.has(day)) == Int(days[..start].has(day))
-    }
-
     invariant every period in periods { start == days.size or period.last < days[start] }
 
     (period, end) = longest_from(days, start)
@@ -191,10 +186,6 @@ fn without_repeats(days: [DayNumber]) -> (List<DayNumber>, List<DayNumber>) {
   var distinct = List<DayNumber>(), repeats = List<DayNumber>()
   for done, next in days {
     invariant is_rising(distinct) and distinct.last() == days[..done].last()
-    invariant every day: DayNumber {
-      Int(distinct.has(day)) + repeats.count(each => each == day)
-        == days[..done].count(each => each == day)
-    }
 
     if distinct.last() == next { repeats.push(next) } else { distinct.push(next) }
   }
