@@ -41,6 +41,25 @@ If the two files spell a code differently, its rows cover no flight, so `compare
 
 It lists the terminals and airlines that the table names and no flight has. It also lists the terminals that only the timetable has, unless the table names no terminal at all. An airline that's only in the timetable isn't listed, as most have no exceptions.
 
+`season` compares a whole season from its schedule. It has the sections and counts that `compare` prints for the schedule written out day by day, but gathers the connections.
+
+    $ tmp/main season example/table.csv example/order.txt example/schedule.csv
+    Now possible: 21
+      old 60 min (within-5), new 45 min (ba-shuttle): 21
+        BA-1403@5 BA-117@5, 08:00 to 08:45 (45 min): 2027-08-02 to 2027-08-17, days 12345..
+        BA-1403@5 BA-117@5, 08:00 to 08:45 (45 min): 2027-08-19 to 2027-08-31, days 12345..
+    Now too tight: 20
+      old 90 min (3-to-5), new 120 min (summer-works): 13
+        AA-100@3 BA-175@5, 07:30 to 09:00 (90 min): 2027-08-02 to 2027-08-30, days 1.3.5..
+      old 90 min (3-to-5), new 105 min (train-closed): 7
+        AA-100@3 BA-175@5, 07:30 to 09:00 (90 min): 2027-09-01 to 2027-09-15, days 1.3.5..
+    Equally specific rows that disagree: 1
+      120 min (summer-works) over 105 min (train-closed), as on 2027-08-15 OTHER-1@3 OTHER-1@5
+
+There's a group for each pair of old row and new row, with its count over all dates. In a group, connections with the same two flights, clock times and gap are one recurring connection, which gets a line for each of its periods. Dates and days are those of the arrival.
+
+A period starts at the earliest date that isn't yet shown, and ends at the latest one that leaves no hole. Its days are the weekdays that its dates fall on, and a hole is a date on one of those days that the connection doesn't have. Above, only Wednesday the 18th is missing. A period of one date is just that date.
+
 | Exit code | Meaning |
 |-|-|
 | 0 | It has answered, even if it reports ties, or codes that only one file has. |
@@ -53,6 +72,10 @@ It lists the terminals and airlines that the table names and no flight has. It a
 - **The table** ([example](example/table.csv)) is CSV. Each row has a unique name and its minutes. It may ask for a terminal, an airline and flights (`117` or `100-199`) on either side, and for a first and a last date. An empty cell covers anything, and a range includes both ends. A range that leaves nothing out counts as an empty cell. That's flights `1-9999`, or dates whose first is empty or `0000-01-01` and whose last is empty or `9999-12-31`. The table needs a standard row, which has no conditions.
 - **The order** ([example](example/order.txt)) lists all seven fields, starting with the one that matters most. Of two rows that cover a journey, the more specific is the one that names the first field that only one of them names.
 - **The timetable** ([example](example/timetable.csv)) is CSV, with a row for each arrival and departure. A time is the airport's local time, with its offset from UTC. One that ends in `Z` or `-00:00` is refused, since it doesn't give the local date. Where the airport's clocks do show UTC, write `+00:00`. **Don't convert a timetable to UTC.** The program isn't told the time zone, so UTC that's written as `+00:00` is taken for local time, and can get the wrong date's rows.
+- **The schedule** ([example](example/schedule.csv)) is CSV, and is read by the timetable's rules. A line stands for a flight on each of its `days` from `first_date` to `last_date`, both included. `days` has digits from 1 (Monday) to 7 (Sunday), in any order and none twice. Dots, zeros and spaces are ignored, so `135`, `1.3.5..` and `1030500` are alike. `time` is what follows the T in a timetable's time, so a period across a change of the clocks takes two lines. A schedule is refused if:
+  - a line's dates are missing or reversed, or its period has none of its days
+  - two lines give the same direction, airline, flight number, local date and clock time, whatever their terminals and offsets
+  - it spans more than 731 days, from its earliest `first_date` to its latest `last_date`
 
 ## What's proved
 These hold for every table, order, journey and timetable, once they've been read. The proofs stop at the answers that src/report.stet is given to print. They're about the answers that are given, and don't rule out stopping without one.
@@ -61,21 +84,29 @@ These hold for every table, order, journey and timetable, once they've been read
 - Among equally specific rows, the longest time applies.
 - Shuffling the table changes neither the new time nor the name of the row that gives it.
 - The ties for `lookup` are just the rows that cover the journey, are as specific as the one that applies, and give another time. That time is always shorter, and they come in order of name.
-- The ties for `journeys` and `compare` are just the pairs of equally specific rows that share a journey and give different times, once each. A tie's example is a journey that both rows cover and that the longer one applies to. It has none only if there's no such journey.
+- The ties for `journeys`, `compare` and `season` are just the pairs of equally specific rows that share a journey and give different times, once each. A tie's example is a journey that both rows cover and that the longer one applies to. It has none only if there's no such journey.
 - If any journey's first matching row has a different time from the row that applies, that pair of rows gets just one example. Every example is such a journey.
 - The search among flight numbers and dates for an example always ends.
 - `compare` finds each terminal and airline that the table names and no flight has, and each terminal that a flight has and the table doesn't name, unless the table names none. It finds no other codes, and those of each kind come once each, in ASCII order.
 - **As long as the C code returns the first matching row,** `compare` finds every connection that one lookup allows and the other doesn't, once each, and no other, however long the times are. Each has the right gap and the right old and new times. It becomes possible just when its gap is at least the new time and less than the old, and too tight in the opposite case, so exactly the required minutes are enough. This proof stops at `pass_on`, the one line that hands each connection to the report.
 
+`season` uses `compare`'s searches for codes and connections, on the schedule written out. Each of its own parts is proved separately, and only tests show that they're joined up rightly.
+- A schedule's period is written out as just the dates in it that fall on its days, once each, by the calendar's days of the week.
+- `season` remembers the C code's answers. If those were the first matching rows, so is each one that it reuses on another date.
+- A connection that's gathered adds its arrival's date to the recurring connection with the same rows, flights, clock times and gap, and to no other.
+- A recurring connection's periods have each of its dates exactly as often as it was found, and no other date. Unless a date was found twice, each period starts on one of the dates, ends at the latest that leaves no hole, and has just the weekdays that its dates fall on.
+
 ## What's only tested
 - That the C code returns the first matching row.
 - Reading the files. That includes turning a local time and its offset into a date and an instant, and reading an empty cell and a range that leaves nothing out as the same thing.
+- That a bad schedule is refused, and that shuffling or splitting its lines doesn't change the report.
 - That a report prints all that was found, with the right words and counts and in the right order, and the exit codes.
 - Which of the possible journeys is chosen as an example, and which row is named if equally specific ones give the same time.
 - That a row's time only costs lookups of the connections that it covers, and that a long time which covers none doesn't double the time for a month.
+- That `season` takes no longer than `compare` on 210 days of 1,300 daily flights.
 - That each command as a whole finishes, and doesn't crash.
 
-The tests compare each command's whole output with a plain model's, on generated files with values from the ends of every range. test/large.py checks the built program against a separate Python version on 2,000 rows, and tries a month of flights and a table of 70,000 rows.
+The tests compare each command's whole output with a plain model's, on generated files with values from the ends of every range. test/large.py checks the built program against a separate Python version on 2,000 rows, and tries a month of flights, a table of 70,000 rows and a season of 731 days. Other tests write out what `season` prints, and check it against `compare`.
 
 ## What's checked as it runs
 A file is refused unless the table has a standard row and unique names, the order has each field once, and every cell is in range. If the C code finds no row, or one beyond the table, the program stops with exit code 101. Its answer isn't checked further.
@@ -83,6 +114,8 @@ A file is refused unless the table has a standard row and unique names, the orde
 ## Speed
 These figures were measured by hand, on rows that mostly name both airlines. With 2,000 rows, `journeys` takes under a second. For a month of 1,300 flights a day, `compare` takes about 3 seconds with 600 rows and 6 with 2,000, and a year takes twelve times as long.
 
+**A season** of 210 days, 1,300 flights and 600 rows takes `season` under 3 seconds, where `compare` takes 14 to 20 on it written out. The full 731 days take 8 seconds and 280 MB, or 28 seconds with 2,000 rows. That relies on flights recurring. With new flight numbers every day, the 210 days take 22 seconds and 1.7 GB, which is worse than `compare`.
+
 **A long time,** such as 999 or 9999 for "no connection", costs only in line with the connections that its row covers. If it covers none, the month takes no longer. If it covers one daily departure, 9999 minutes adds 90,000 lines and under a second. If it covers a whole terminal, 999 minutes makes two million lines, which take 5 seconds and 500 MB.
 
-**Many rows that overlap** make both commands much slower. `journeys` takes about 5 seconds for 2,000 rows that each name just one of the two flights, and 14 seconds for 1,000 rows that nearly all tie with each other. `compare` takes 10 to 14 seconds for that month with 300 rows that each name only a wide range of flights.
+**Many rows that overlap** make `journeys`, `compare` and `season` much slower. `journeys` takes about 5 seconds for 2,000 rows that each name just one of the two flights, and 14 seconds for 1,000 rows that nearly all tie with each other. `compare` takes 10 to 14 seconds for that month with 300 rows that each name only a wide range of flights.
