@@ -27,9 +27,10 @@ fn model_section(title: Str, lines: [Text]) -> Text {
 pub fn model_lookup(times: MinimumTimes, journey: Journey) -> Text {
   new_row = model_new_row(times, journey)
   var text = "old: {model_time(model_old_row(times, journey))}\nnew: {model_time(new_row)}\n"
-  for row in model_finalists(times, journey).sorted_by(row => row.name[..]) {
-    if row.minutes == new_row.minutes { continue }
-    text.add("tie: {model_time(row)} is equally specific, but the longer time applies\n")
+  tied = model_finalists(times, journey).filter(row => row.minutes != new_row.minutes)
+  for name in Set.of(tied.map(row => row.name)).keys().sorted() {
+    longest = tied.filter(row => row.name == name).sorted_by(row => -row.minutes)[0]
+    text.add("tie: {model_time(longest)} is equally specific, but the longer time applies\n")
   }
 
   text

@@ -76,6 +76,13 @@ pub fn SmallTable.full_of_ties(self) -> MinimumTimes {
   SmallTable { ..self, exceptions }.times()
 }
 
+// Gives each row one of three names, two of which differ only by a capital.
+pub fn with_shared_names(times: MinimumTimes, seed: u16) -> MinimumTimes {
+  var rng = random.new(seed)
+  rows = times.rows.map(row => Row { ..row, name: ["a", "A", "b"][rng.below(3)] })
+  MinimumTimes { rows, order: times.order }
+}
+
 fn SmallSide.only_flights(self) -> SmallSide {
   SmallSide {
     terminal: none,

@@ -44,21 +44,31 @@ spec fn in_order(ties: [Tie]) -> Bool {
   }
 }
 
-// Returns the rows that tie with the one that applies to this journey, in order of name.
+spec fn ties_on(row: Row, applied: Row, journey: Journey) -> Bool {
+  row.covers(journey) and equally_specific(row, applied) and row.minutes != applied.minutes
+}
+
+// Returns the rows that tie with the one that applies to this journey, in order of name. Of those
+// that share a name, it keeps just one, which has their longest time.
 pub fn find_on(times: MinimumTimes, journey: Journey) -> List<Row> {
   spec applied = times.rows[times.find(journey)]
-  claim is_permutation(result, times.rows.filter(row => {
-    row.covers(journey) and equally_specific(row, applied) and row.minutes != applied.minutes
-  }))
+  claim every row in result { times.rows.has(row) and ties_on(row, applied, journey) }
+  claim every row in times.rows {
+    if ties_on(row, applied, journey) {
+      any kept in result { kept.name == row.name and kept.minutes >= row.minutes }
+    }
+  }
 
-  claim every at in 1..result.size { result[at - 1].name <= result[at].name }
+  claim every at in 1..result.size { result[at - 1].name < result[at].name }
 
   // Nobody is told that the longer time applies when it doesn't.
   claim every row in result { row.minutes < applied.minutes }
 
   new_row = times.rows[times.find(journey)]
-  tied = times.rows.filter(row => row.covers(journey) and times.disagree(row, new_row))
-  tied.sorted_by(row => row.name[..])
+  var tied = times.rows.filter(row => row.covers(journey) and times.disagree(row, new_row))
+  tied.sort_by(row => (row.name[..], -row.minutes))
+  tied.dedup_by(row => row.name[..])
+  tied
 }
 
 pub fn find_all(times: MinimumTimes) -> List<Tie> {
