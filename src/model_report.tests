@@ -3,7 +3,7 @@ import ./concealed
 import ./journey { Journey, Leg }
 import ./minimum_times { MinimumTimes }
 import ./model_period { model_periods }
-import ./row { Row }
+import ./row { Row, Side, Span }
 import ./small_world { model_covers, model_finalists, model_new_row }
 import ./ties
 import ./wide_world { WideWorld, date_text }
@@ -36,17 +36,27 @@ pub fn model_lookup(times: MinimumTimes, journey: Journey) -> Text {
   text
 }
 
+fn model_span(span: Span) -> (Int, Int) { (span.first, span.last) }
+
+fn model_cells(side: Side) -> (Text, Text, (Int, Int)) {
+  (side.terminal else "", side.airline else "", model_span(side.flights))
+}
+
 // The ties and the examples come from the proved searches, but their order and wording don't.
-fn model_ties(times: MinimumTimes) -> Text {
-  rows = times.rows.sorted_by(row => row.name[..])
-  found = ties.find_all(MinimumTimes { rows, order: times.order })
-  lines = found.sorted_by(tie => (tie.longer_at, tie.shorter_at)).map(tie => {
-    ending = tie.example.map(journey => "as on {model_journey(journey)}")
-      else "but other rows apply wherever they overlap"
-    "{model_time(rows[tie.longer_at])} over {model_time(rows[tie.shorter_at])}, {ending}"
+pub fn model_ties(times: MinimumTimes) -> Text {
+  // Which example is found can depend on the order of the rows.
+  rows = times.rows.sorted_by(row => {
+    (row.name, model_cells(row.arrival), model_cells(row.departure), model_span(row.days))
   })
 
-  model_section("Equally specific rows that disagree", lines)
+  found = ties.find_all(MinimumTimes { rows, order: times.order }).map(tie => {
+    (longer, shorter) = (rows[tie.longer_at], rows[tie.shorter_at])
+    ending = tie.example.map(journey => "as on {model_journey(journey)}")
+      else "but other rows apply wherever they overlap"
+    (longer.name, shorter.name, "{model_time(longer)} over {model_time(shorter)}, {ending}")
+  })
+
+  model_section("Equally specific rows that disagree", found.sorted().map(each => each.2))
 }
 
 fn model_times(times: MinimumTimes, journey: Journey) -> Text {

@@ -6,7 +6,7 @@ import ./journey { Journey, Leg }
 import ./minimum_times { MinimumTimes }
 import ./old_lookup { OldTable }
 import ./period
-import ./row { Row }
+import ./row { Row, Side, Span }
 import ./season { Group }
 import ./ties
 import ./timetable { Instant, Timetable, clock }
@@ -31,19 +31,29 @@ fn section(title: Str, lines: [Text]) -> Text {
   text
 }
 
+fn side_order(side: Side) -> (Str, Str, Span) {
+  (side.terminal else "", side.airline else "", side.flights)
+}
+
 fn tie_section(times: MinimumTimes) -> Text {
-  // Sorting the rows makes this section the same however the table is shuffled.
-  by_name = MinimumTimes { rows: times.rows.sorted_by(row => row.name[..]), order: times.order }
-  lines = ties.find_all(by_name).map(tie => {
-    pair = "{time_of(by_name.rows[tie.longer_at])} over {time_of(by_name.rows[tie.shorter_at])}"
-    if tie.example is some(journey) {
+  // Sorting the rows by all their cells gives the same examples however the table is shuffled.
+  rows = times.rows.sorted_by(row => {
+    (row.name[..], side_order(row.arrival), side_order(row.departure), row.days, row.minutes)
+  })
+
+  var found = ties.find_all(MinimumTimes { rows, order: times.order }).map(tie => {
+    pair = "{time_of(rows[tie.longer_at])} over {time_of(rows[tie.shorter_at])}"
+    line = if tie.example is some(journey) {
       "{pair}, as on {journey}"
     } else {
       "{pair}, but other rows apply wherever they overlap"
     }
+
+    (rows[tie.longer_at].name[..], rows[tie.shorter_at].name[..], line)
   })
 
-  section("Equally specific rows that disagree", lines)
+  found.sort()
+  section("Equally specific rows that disagree", found.map(((_, _, line)) => line))
 }
 
 // Each example is put through the C code, so the old time that's printed is really its answer.

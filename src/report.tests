@@ -1,8 +1,8 @@
 import random
 import ./journey { Leg }
-import ./model_report { model_lookup }
+import ./model_report { model_lookup, model_ties }
 import ./precedence { Field, Precedence }
-import ./row { Side }
+import ./row { Side, Span }
 import ./small_world { SmallTable, all_journeys, with_shared_names }
 
 test "shuffling the table doesn't change how its ties are reported" (drawn: SmallTable, seed: u16) {
@@ -10,6 +10,62 @@ test "shuffling the table doesn't change how its ties are reported" (drawn: Smal
   var rows = copy times.rows, rng = random.new(seed)
   rng.shuffle(edit rows)
   expect tie_section(MinimumTimes { rows, order: times.order }) == tie_section(times)
+}
+
+test "ties between shared names are the model's, however the table is shuffled" (
+  drawn: SmallTable,
+  seed: u16,
+) {
+  times = with_shared_names(drawn.full_of_ties(), seed)
+  var rows = copy times.rows, rng = random.new(seed)
+  rng.shuffle(edit rows)
+  expect tie_section(times) == model_ties(times)
+  expect tie_section(MinimumTimes { rows, order: times.order }) == tie_section(times)
+}
+
+fn between(name: Str, arrivals: (Int, Int), departures: (Int, Int), minutes: Size) -> Row {
+  Row {
+    name,
+    arrival: Side { flights: Span { first: arrivals.0, last: arrivals.1 } },
+    departure: Side { flights: Span { first: departures.0, last: departures.1 } },
+    minutes,
+  }
+}
+
+fn tie_lines(rows: [Row]) -> List<Text> {
+  standard: List<Row> = [Row { name: "standard", minutes: 60 }]
+  times = MinimumTimes { rows: standard + rows, order: Precedence { fields: Field.all } }
+  tie_section(times).lines()[1..].map(line => "{line.trim()}")
+}
+
+test "ties with the same two names go in the ASCII order of their lines" {
+  expect tie_lines([
+    between("works", (1, 1), (1, 1), 90),
+    between("works", (9, 9), (1, 1), 120),
+    between("works", (10, 10), (1, 1), 120),
+    between("lift", (1, 10), (1, 1), 50),
+    between("zulu", (1, 1), (1, 1), 100),
+  ])
+    == [
+      "120 min (works) over 50 min (lift), as on 2027-01-01 OTHER-10@OTHER OTHER-1@OTHER",
+      "120 min (works) over 50 min (lift), as on 2027-01-01 OTHER-9@OTHER OTHER-1@OTHER",
+      "90 min (works) over 50 min (lift), but other rows apply wherever they overlap",
+      "100 min (zulu) over 50 min (lift), as on 2027-01-01 OTHER-1@OTHER OTHER-1@OTHER",
+      "100 min (zulu) over 90 min (works), as on 2027-01-01 OTHER-1@OTHER OTHER-1@OTHER",
+    ]
+}
+
+test "a tie's example doesn't depend on the order of the rows in its way, if they share a name" {
+  // The two "across" rows take equal parts of the overlap, so the search could start with either.
+  var rows: List<Row> = [
+    between("long", (1, 2), (1, 3), 50),
+    between("short", (1, 2), (1, 3), 40),
+    between("across", (1, 1), (1, 2), 70),
+    between("across", (1, 2), (2, 2), 70),
+  ]
+  before = tie_lines(rows)
+  rows.swap(2, 3)
+  expect tie_lines(rows) == before
 }
 
 fn onto(airline: Str, name: Str, minutes: Size) -> Row {

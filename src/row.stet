@@ -7,6 +7,8 @@ pub type Minutes = Int where it >= 0
 // A range of flight numbers or of days, which includes both ends.
 pub data Span { first: Int, last: Int } where first <= last
 
+Span is Ordered
+
 pub const all_flights = Span { first: 1, last: 9999 }
 
 // From 0000-01-01 to 9999-12-31, which is every day that a journey can have.
