@@ -122,6 +122,7 @@ pub fn model_comparison(world: WideWorld) -> Text {
 data Dated {
   is_allowed: Bool,
   names: (Text, Text),
+  minutes: (Int, Int),
   times: Text,
   order: ((Text, Int, Text), (Text, Int, Text), Text, Text, Int),
   shown: Text,
@@ -140,6 +141,7 @@ fn model_changes(world: WideWorld) -> List<Dated> {
       changes.push(Dated {
         is_allowed: gap >= new_row.minutes,
         names: (old_row.name, new_row.name),
+        minutes: (old_row.minutes, new_row.minutes),
         times: model_times(world.times, journey),
         order: (
           (a.airline, a.number, a.terminal),
@@ -159,8 +161,8 @@ fn model_changes(world: WideWorld) -> List<Dated> {
 
 fn model_gathered(title: Str, changes: [Dated]) -> Text {
   var text = "{title}: {changes.size}\n"
-  groups = changes.group_by(each => each.names).values()
-  for group in groups.sorted_by(members => (-members.size, members[0].names)) {
+  groups = changes.group_by(each => (each.names, each.minutes)).values()
+  for group in groups.sorted_by(members => (-members.size, members[0].names, members[0].minutes)) {
     text.add("  {group[0].times}: {group.size}\n")
     for shown, same in group.sorted_by(each => each.order).group_by(each => each.shown) {
       for dates in model_periods(same.map(each => each.day)) { text.add("    {shown}: {dates}\n") }

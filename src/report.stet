@@ -6,13 +6,15 @@ import ./journey { Journey, Leg }
 import ./minimum_times { MinimumTimes }
 import ./old_lookup { OldTable }
 import ./period
-import ./row { Row, Side, Span }
-import ./season { Group }
+import ./row { Minutes, Row, Side, Span }
+import ./season { Group, Heading }
 import ./ties
 import ./timetable { Instant, Timetable, clock }
 import ./unmatched { Kind }
 
-fn time_of(row: Row) -> Text { "{row.minutes} min ({row.name})" }
+fn named_time(minutes: Minutes, name: Str) -> Text { "{minutes} min ({name})" }
+
+fn time_of(row: Row) -> Text { named_time(row.minutes, row.name) }
 
 pub fn lookup(times: MinimumTimes, journey: Journey) -> Text {
   old_row = times.rows[OldTable.load(times.rows).find(journey)]
@@ -118,7 +120,9 @@ pub fn comparison(times: MinimumTimes, timetable: Timetable) -> Text {
 fn leg_order(leg: Leg) -> (Str, Int, Str) { (leg.airline, leg.number, leg.terminal) }
 
 fn describe_group(group: Group) -> Text {
-  var text = "  old {time_of(group.old_row)}, new {time_of(group.new_row)}: {group.count()}\n"
+  old_time = named_time(group.heading.old_minutes, group.heading.old_name)
+  new_time = named_time(group.heading.new_minutes, group.heading.new_name)
+  var text = "  old {old_time}, new {new_time}: {group.count()}\n"
   connections = group.dates.keys().sorted_by(each => {
     (leg_order(each.arrival), leg_order(each.departure), each.arrives, each.departs, each.gap)
   })
@@ -138,7 +142,7 @@ fn describe_group(group: Group) -> Text {
 fn gathered_section(title: Str, groups: [Group], effect: Effect) -> Text {
   var count = 0, text = ""
   for group in groups {
-    if group.effect != effect { continue }
+    if group.heading.effect != effect { continue }
     count += group.count()
     text.add(describe_group(group))
   }
@@ -146,9 +150,13 @@ fn gathered_section(title: Str, groups: [Group], effect: Effect) -> Text {
   "{title}: {count}\n{text}"
 }
 
+fn heading_order(heading: Heading) -> (Str, Str, Int, Int) {
+  (heading.old_name, heading.new_name, heading.old_minutes, heading.new_minutes)
+}
+
 pub fn season_comparison(times: MinimumTimes, timetable: Timetable) -> Text {
   var groups = season.gather(times, timetable)
-  groups.sort_by(group => (-group.count(), group.old_row.name[..], group.new_row.name[..]))
+  groups.sort_by(group => (-group.count(), heading_order(group.heading)))
   code_section(times, timetable)
     + gathered_section("Now possible", groups, :now_possible)
     + gathered_section("Now too tight", groups, :now_too_tight)

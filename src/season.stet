@@ -1,11 +1,11 @@
-// Gathers a season's changes by the rows behind them, and then by the flights that recur.
+// Gathers a season's changes by their rows' names and times, and then by the flights that recur.
 import time { DayNumber, TimeOfDay }
 import ./compare { Change, Effect }
 import ./journey { Leg }
 import ./minimum_times { MinimumTimes }
 import ./old_answers { OldAnswers }
 import ./old_lookup { OldLookup }
-import ./row { Row }
+import ./row { Minutes }
 import ./timetable { Timetable }
 
 // A connection without its date. The gap can differ between the same clock times, as when the
@@ -18,35 +18,41 @@ pub data Recurring {
   gap: Int,
 }
 
-// The connections that go from one row to another, which all change in the same way.
-pub data Group {
+// What's said of every connection in a group. The names aren't enough, since rows that share one
+// may give different times.
+pub data Heading {
   effect: Effect,
-  old_row: Row,
-  new_row: Row,
-  dates: Map<Recurring, List<DayNumber>>,
+  old_name: Text,
+  new_name: Text,
+  old_minutes: Minutes,
+  new_minutes: Minutes,
 }
+
+pub data Group { heading: Heading, dates: Map<Recurring, List<DayNumber>> }
 
 // Counts the connections over all dates.
 pub fn Group.count(self) -> Int { @dates.map((_, days) => days.size).sum() }
 
-// The key is the old row's name and the new row's, since no two rows have the same one.
-type Groups = Map<(Text, Text), Group>
+type Groups = Map<Heading, Map<Recurring, List<DayNumber>>>
 
-spec fn dates_of(groups: Groups, names: (Text, Text), recurring: Recurring) -> [DayNumber] {
-  group = groups.get(names) else return []
-  group.dates.get(recurring) else []
+spec fn dates_of(groups: Groups, heading: Heading, recurring: Recurring) -> [DayNumber] {
+  dates = groups.get(heading) else return []
+  dates.get(recurring) else []
 }
 
 spec fn is_one_of(
   change: Change,
   timetable: Timetable,
-  names: (Text, Text),
+  heading: Heading,
   recurring: Recurring,
 ) -> Bool {
   arrival = timetable.arrivals.get(change.arrival_at) else return false
   departure = timetable.departures.get(change.departure_at) else return false
-  names.0 == change.old_row.name
-    and names.1 == change.new_row.name
+  heading.effect == change.effect
+    and heading.old_name == change.old_row.name
+    and heading.new_name == change.new_row.name
+    and heading.old_minutes == change.old_row.minutes
+    and heading.new_minutes == change.new_row.minutes
     and recurring.arrival == arrival.leg
     and recurring.departure == departure.leg
     and recurring.arrives == arrival.local.time
@@ -56,10 +62,10 @@ spec fn is_one_of(
 
 fn add(edit groups: Groups, change: Change, timetable: Timetable) {
   // The change's own recurring connection gets the date of its arrival, and no other gets any.
-  claim every names: (Text, Text), each: Recurring {
-    dates_of(groups, names, each)
-      == dates_of(old groups, names, each)
-        + if is_one_of(change, timetable, names, each) {
+  claim every heading: Heading, each: Recurring {
+    dates_of(groups, heading, each)
+      == dates_of(old groups, heading, each)
+        + if is_one_of(change, timetable, heading, each) {
           [timetable.arrivals[change.arrival_at].local.date.day_number()]
         } else {
           []
@@ -76,11 +82,16 @@ fn add(edit groups: Groups, change: Change, timetable: Timetable) {
     gap: change.gap,
   }
 
-  edit group = groups.get_or_insert_by((change.old_row.name, change.new_row.name), () => {
-    Group { effect: change.effect, old_row: change.old_row, new_row: change.new_row, dates: Map() }
-  })
+  heading = Heading {
+    effect: change.effect,
+    old_name: change.old_row.name,
+    new_name: change.new_row.name,
+    old_minutes: change.old_row.minutes,
+    new_minutes: change.new_row.minutes,
+  }
 
-  group.dates.get_or_insert(recurring, []).push(arrival.local.date.day_number())
+  edit dates = groups.get_or_insert_by(heading, () => Map())
+  dates.get_or_insert(recurring, []).push(arrival.local.date.day_number())
 }
 
 pub fn gather(times: MinimumTimes, timetable: Timetable) -> List<Group> {
@@ -89,5 +100,5 @@ pub fn gather(times: MinimumTimes, timetable: Timetable) -> List<Group> {
     compare.each_change(times, timetable, change => add(edit groups, change, timetable))
   }
 
-  groups.values()
+  groups.map((heading, dates) => Group { heading, dates })
 }
