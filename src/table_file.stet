@@ -38,15 +38,10 @@ pub fn parse_order(text: Str) -> Precedence {
 }
 
 pub fn parse_table(text: Str, order: Precedence) -> MinimumTimes {
-  var rows = List<Row>(), taken = Set<Text>()
+  var rows = List<Row>()
 
   // A column that's ignored could be a condition, without which its row would cover too much.
-  input.read_csv(text, columns, allows_other_columns: false, cells => {
-    row = read_row(cells)
-    if taken.has(row.name) { fail cells.mistake("another row is named {row.name}") }
-    taken.add(row.name)
-    rows.push(row)
-  })
+  input.read_csv(text, columns, allows_other_columns: false, cells => rows.push(read_row(cells)))
 
   if not rows.any(row => row.is_standard()) {
     fail Mistake { message: "there's no standard row, which has only a name and minutes" }

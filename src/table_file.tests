@@ -32,6 +32,11 @@ test "either date can be left open" {
   expect exception("x,,,,,,,0000-01-01,9999-12-31,0").days == all_days
 }
 
+test "a row may have another's name, whatever its minutes" {
+  minutes = each(90, 5)
+  expect exception("standard,,,,,,,,,{minutes}") == Row { name: "standard", minutes }
+}
+
 test "a spreadsheet's export is read" {
   text =
     "\u{feff}{columns.reversed().join(",").upper_ascii()}\r\n90,,,,,,,,,\"a, b\"\r\n,,,,,,,,,\r\n"
@@ -82,7 +87,6 @@ test "a bad cell is refused, with its line and column" {
   expect refusal("x,,,,,,,2027-03-02,2027-03-01,5") == "first_date is after last_date"
   expect refusal(",,,,,,,,,5") == "name must be one line of text"
   expect refusal("\"a\nb\",,,,,,,,,5") == "name must be one line of text"
-  expect refusal("standard,,,,,,,,,5") == "another row is named standard"
   expect refusal("x,5") != "accepted"
 }
 
