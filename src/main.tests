@@ -4,6 +4,7 @@ import server/scenarios { CommandResult, run_command, start_command, write_file 
 import ./model_report {
   model_comparison, model_journey, model_journeys, model_lookup, model_season,
 }
+import ./small_world { with_shared_names }
 import ./wide_season { WideSeason }
 import ./wide_world { WideWorld, with_full_ranges }
 
@@ -703,6 +704,35 @@ test "each command prints what the model does, up to the ends of every range" (s
   })
 }
 
+test "each command prints what the model does when rows share names" (seed: u16, change: u16)
+    with scenarios {
+  var world = WideWorld(seed)
+  world.times = with_shared_names(world.times, change)
+  scenarios.run(main, autostart: false, () => {
+    for (name, text) in world.files() { write_file(name, text) }
+    expect_what_the_model_prints(world)
+  })
+}
+
+// The connections that `compare` lists, each with its old and new minutes but not their names.
+fn compared_without_names(world: WideWorld) -> List<Text> {
+  for (name, text) in world.files() { write_file(name, text) }
+  result = run_command("compare table order timetable")
+  expect result.exit_code == 0
+  var listed = "{result.stdout.cut_text("Equally specific").0}"
+  for row in world.times.rows { listed = listed.replace(" ({row.name})", "") }
+  listed.lines().map(line => "{line}")
+}
+
+test "giving rows the same name changes no connection's minutes" (seed: u16, change: u16)
+    with scenarios {
+  world = WideWorld(seed)
+  renamed = WideWorld { ..world, times: with_shared_names(world.times, change) }
+  scenarios.run(main, autostart: false, () => {
+    expect compared_without_names(renamed) == compared_without_names(world)
+  })
+}
+
 test "a range that leaves nothing out, in place of an empty cell, changes no output" (
   seed: u16,
   change: u16,
@@ -788,6 +818,19 @@ fn expect_the_connections_of_compare() {
 test "writing out season's periods gives just the connections that compare lists" (seed: u16)
     with scenarios {
   with_season(WideSeason(seed), expect_the_connections_of_compare)
+}
+
+test "with shared names, season agrees with the model and with compare, in any order of lines" (
+  seed: u16,
+  change: u16,
+) with scenarios {
+  season = WideSeason(seed).with_shared_names(change)
+  with_season(season, () => {
+    expect_the_connections_of_compare()
+    write_file("schedule", season.rearranged(change).schedule_file())
+    expect run_command("season table order schedule")
+      == CommandResult { stdout: model_season(season.written_out()) }
+  })
 }
 
 test "a connection that compare lists twice is in two periods" with scenarios {

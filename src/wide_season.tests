@@ -3,6 +3,7 @@ import random { Rng }
 import time
 import ./minimum_times { MinimumTimes }
 import ./row { all_days }
+import ./small_world
 import ./wide_world { WideFlight, WideWorld, date_text }
 
 const day = 24 * 60
@@ -96,6 +97,10 @@ pub fn WideSeason.rearranged(self, seed: u16) -> WideSeason {
   lines.retain(line => not line.flights().is_empty())
   rng.shuffle(edit lines)
   WideSeason { times: @times, lines }
+}
+
+pub fn WideSeason.with_shared_names(self, seed: u16) -> WideSeason {
+  WideSeason { times: small_world.with_shared_names(@times, seed), lines: @lines }
 }
 
 fn WideSeason.flights(self, direction: Str) -> List<WideFlight> {

@@ -190,7 +190,7 @@ def dates_from(first, last):
     return [datetime.date.fromordinal(day) for day in range(first, last + 1)]
 
 
-def run_season(first, last):
+def run_season(first, last, table="usual.csv"):
     """Runs the hub's flights daily, checks the counts, and returns each section's June written out."""
     with open("schedule.csv", "w") as file:
         print("direction,airline,flight,terminal,first_date,last_date,days,time", file=file)
@@ -198,12 +198,13 @@ def run_season(first, last):
             for flight in flights:
                 print(direction, *flight[:3], first, last, 1234567, f"{clock(flight)}+01:00", sep=",", file=file)
     start = time.monotonic()
-    output = subprocess.check_output([os.environ["PROGRAM"], "season", "usual.csv", "order.txt", "schedule.csv"], text=True)
+    output = subprocess.check_output([os.environ["PROGRAM"], "season", table, "order.txt", "schedule.csv"], text=True)
     seconds = time.monotonic() - start
     sections = []
     for section in re.split(r"\n(?=\S)", output)[-3:-1]:
         title, *groups = re.split(r"\n  (?=\S)", section)
         june, total = [], 0
+        assert len({group.split(": ")[0] for group in groups}) == len(groups), "a heading is repeated"
         for group in groups:
             heading, *lines = group.split("\n    ")
             pair, count = heading.split(": ")
@@ -233,3 +234,16 @@ assert seconds <= 7 * month_seconds, (seconds, month_seconds)
 
 # This is the longest season that's allowed.
 assert run_season("2027-01-01", "2028-12-31")[0] == june
+
+
+def without_names(sections):
+    return [sorted(re.sub(r" \(\w+\)", "", line) for line in lines) for lines in sections]
+
+
+# With just three names for all of the rows, every connection keeps its times.
+shared = [{**row, "name": f"name{at % 3}"} for at, row in enumerate(rows[-600:])]
+write_table("shared.csv", shared)
+write_table("shared-reversed.csv", shared[::-1])
+assert run("journeys", "shared.csv", "order.txt")[1] == run("journeys", "shared-reversed.csv", "order.txt")[1]
+found = run_season("2027-06-01", "2027-06-30", "shared.csv")[0]
+assert without_names(found) == without_names(june)
