@@ -2,7 +2,7 @@
 import time { DayNumber }
 import ./journey { Journey, Leg }
 import ./precedence { Precedence, equally_specific, refines }
-import ./row { Row }
+import ./row { Row, is_renamed }
 
 // The rows are in the order of the airport's file, which only the old lookup cares about.
 pub data MinimumTimes { rows: List<Row>, order: Precedence }
@@ -81,6 +81,12 @@ pub proof fn shuffling_changes_nothing(a: MinimumTimes, b: MinimumTimes, journey
 
   claim a.rows[a.find(journey)].minutes == b.rows[b.find(journey)].minutes
   claim a.rows[a.find(journey)].name == b.rows[b.find(journey)].name
+}
+
+pub proof fn renaming_changes_no_minutes(a: MinimumTimes, b: MinimumTimes, journey: Journey) {
+  require is_renamed(a.rows, b.rows) and a.order == b.order
+
+  claim a.rows[a.find(journey)].minutes == b.rows[b.find(journey)].minutes
 }
 
 pub proof fn for_arrival_changes_nothing(times: MinimumTimes, few: MinimumTimes, journey: Journey) {

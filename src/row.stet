@@ -75,3 +75,8 @@ pub fn Row.covers(self, journey: Journey) -> Bool {
 pub fn Row.is_standard(self) -> Bool {
   @arrival == Side {} and @departure == Side {} and @days == all_days
 }
+
+// The tables have the same rows in the same places, but for their names.
+pub spec fn is_renamed(a: [Row], b: [Row]) -> Bool {
+  a.size == b.size and every at in 0..a.size { b[at] == Row { ..a[at], name: b[at].name } }
+}
