@@ -56,7 +56,7 @@ It lists the terminals and airlines that the table names and no flight has. It a
     Equally specific rows that disagree: 1
       120 min (summer-works) over 105 min (train-closed), as on 2027-08-15 OTHER-1@3 OTHER-1@5
 
-There's a group for each pair of old row and new row, with its count over all dates. In a group, connections with the same two flights, clock times and gap are one recurring connection, which gets a line for each of its periods. Dates and days are those of the arrival.
+There's a group for each pair of old name and new name, with its count over all dates. If rows with one name give different times, each time has its own groups, so that a heading is true of every connection under it. In a group, connections with the same two flights, clock times and gap are one recurring connection, which gets a line for each of its periods. Dates and days are those of the arrival.
 
 A period starts at the earliest date that isn't yet shown, and ends at the latest one that leaves no hole. Its days are the weekdays that its dates fall on, and a hole is a date on one of those days that the connection doesn't have. Above, only Wednesday the 18th is missing. A period of one date is just that date.
 
@@ -68,8 +68,14 @@ A period starts at the earliest date that isn't yet shown, and ends at the lates
 | 101 | It stopped because of a bug, or because the C code's process was lost. |
 | 141 | Whatever was reading its output stopped early, as `head` does. |
 
+## Rows that share a name
+An exception that takes several rows can give them all one name, wherever they are in the table. Names are the same only if they're spelled exactly alike, capitals included. Each row still covers its own journeys, is as specific as its own cells make it, and has its own place in the old lookup.
+- `season` gathers their connections in one group, and a period runs on where one row takes over from another, as long as they give the same time.
+- `lookup` prints one tie line for each name. If its tied rows give different times, the line has the longest.
+- Concealed exceptions and ties still have a line for each pair of rows. Ties with the same two names go in the ASCII order of their lines.
+
 ## The files
-- **The table** ([example](example/table.csv)) is CSV. Each row has a unique name and its minutes. It may ask for a terminal, an airline and flights (`117` or `100-199`) on either side, and for a first and a last date. An empty cell covers anything, and a range includes both ends. A range that leaves nothing out counts as an empty cell. That's flights `1-9999`, or dates whose first is empty or `0000-01-01` and whose last is empty or `9999-12-31`. The table needs a standard row, which has no conditions.
+- **The table** ([example](example/table.csv)) is CSV. Each row has a name and its minutes. It may ask for a terminal, an airline and flights (`117` or `100-199`) on either side, and for a first and a last date. An empty cell covers anything, and a range includes both ends. A range that leaves nothing out counts as an empty cell. That's flights `1-9999`, or dates whose first is empty or `0000-01-01` and whose last is empty or `9999-12-31`. The table needs a standard row, which has no conditions.
 - **The order** ([example](example/order.txt)) lists all seven fields, starting with the one that matters most. Of two rows that cover a journey, the more specific is the one that names the first field that only one of them names.
 - **The timetable** ([example](example/timetable.csv)) is CSV, with a row for each arrival and departure. A time is the airport's local time, with its offset from UTC. One that ends in `Z` or `-00:00` is refused, since it doesn't give the local date. Where the airport's clocks do show UTC, write `+00:00`. **Don't convert a timetable to UTC.** The program isn't told the time zone, so UTC that's written as `+00:00` is taken for local time, and can get the wrong date's rows.
 - **The schedule** ([example](example/schedule.csv)) is CSV, and is read by the timetable's rules. A line stands for a flight on each of its `days` from `first_date` to `last_date`, both included. `days` has digits from 1 (Monday) to 7 (Sunday), in any order and none twice. Dots, zeros and spaces are ignored, so `135`, `1.3.5..` and `1030500` are alike. `time` is what follows the T in a timetable's time, so a period across a change of the clocks takes two lines. A schedule is refused if:
@@ -83,7 +89,8 @@ These hold for every table, order, journey and timetable, once they've been read
 - Every journey has a row that applies. It covers the journey, and no row that covers it is more specific. Whatever order is declared, an exception never loses to a row that names only some of its fields.
 - Among equally specific rows, the longest time applies.
 - Shuffling the table changes neither the new time nor the name of the row that gives it.
-- The ties for `lookup` are just the rows that cover the journey, are as specific as the one that applies, and give another time. That time is always shorter, and they come in order of name.
+- Renaming rows, whether or not they then share names, changes neither the new time nor which row is the first to match.
+- The ties for `lookup` are just the names of the rows that cover the journey, are as specific as the one that applies, and give another time. They come once each, in order of name. Each has the longest time of those rows with its name, which is always shorter than the one that applies.
 - The ties for `journeys`, `compare` and `season` are just the pairs of equally specific rows that share a journey and give different times, once each. A tie's example is a journey that both rows cover and that the longer one applies to. It has none only if there's no such journey.
 - If any journey's first matching row has a different time from the row that applies, that pair of rows gets just one example. Every example is such a journey.
 - The search among flight numbers and dates for an example always ends.
@@ -93,7 +100,7 @@ These hold for every table, order, journey and timetable, once they've been read
 `season` uses `compare`'s searches for codes and connections, on the schedule written out. Each of its own parts is proved separately, and only tests show that they're joined up rightly.
 - A schedule's period is written out as just the dates in it that fall on its days, once each, by the calendar's days of the week.
 - `season` remembers the C code's answers. If those were the first matching rows, so is each one that it reuses on another date.
-- A connection that's gathered adds its arrival's date to the recurring connection with the same rows, flights, clock times and gap, and to no other.
+- A connection that's gathered adds its arrival's date to the recurring connection with the same flights, clock times and gap, in the group with its section and its rows' names and times, and to no other.
 - A recurring connection's periods have each of its dates exactly as often as it was found, and no other date. Unless a date was found twice, each period starts on one of the dates, ends at the latest that leaves no hole, and has just the weekdays that its dates fall on.
 
 ## What's only tested
@@ -101,15 +108,15 @@ These hold for every table, order, journey and timetable, once they've been read
 - Reading the files. That includes turning a local time and its offset into a date and an instant, and reading an empty cell and a range that leaves nothing out as the same thing.
 - That a bad schedule is refused, and that shuffling or splitting its lines doesn't change the report.
 - That a report prints all that was found, with the right words and counts and in the right order, and the exit codes.
-- Which of the possible journeys is chosen as an example, and which row is named if equally specific ones give the same time.
+- Which of the possible journeys is chosen as an example, that shuffling the table doesn't change a tie's, and which row is named if equally specific ones give the same time.
 - That a row's time only costs lookups of the connections that it covers, and that a long time which covers none doesn't double the time for a month.
 - That `season` takes no longer than `compare` on 210 days of 1,300 daily flights.
 - That each command as a whole finishes, and doesn't crash.
 
-The tests compare each command's whole output with a plain model's, on generated files with values from the ends of every range. test/large.py checks the built program against a separate Python version on 2,000 rows, and tries a month of flights, a table of 70,000 rows and a season of 731 days. Other tests write out what `season` prints, and check it against `compare`.
+The tests compare each command's whole output with a plain model's, on generated files with values from the ends of every range, and with names that are shared and that aren't. test/large.py checks the built program against a separate Python version on 2,000 rows, and tries a month of flights, a table of 70,000 rows and a season of 731 days. Other tests write out what `season` prints, and check it against `compare`.
 
 ## What's checked as it runs
-A file is refused unless the table has a standard row and unique names, the order has each field once, and every cell is in range. If the C code finds no row, or one beyond the table, the program stops with exit code 101. Its answer isn't checked further.
+A file is refused unless the table has a standard row, the order has each field once, and every cell is in range. If the C code finds no row, or one beyond the table, the program stops with exit code 101. Its answer isn't checked further.
 
 ## Speed
 These figures were measured by hand, on rows that mostly name both airlines. With 2,000 rows, `journeys` takes under a second. For a month of 1,300 flights a day, `compare` takes about 3 seconds with 600 rows and 6 with 2,000, and a year takes twelve times as long.
