@@ -84,24 +84,37 @@ An exception that takes several rows can give them all one name, wherever they a
   - it spans more than 731 days, from its earliest `first_date` to its latest `last_date`
 
 ## What's proved
-These hold for every table, order, journey and timetable, once they've been read. The proofs stop at the answers that src/report.stet is given to print. They're about the answers that are given, and don't rule out stopping without one.
-- A row covers a journey just when the journey fits each cell that's filled in, and it names just those fields, except that a range only counts if it leaves out some flight number or date.
-- Every journey has a row that applies. It covers the journey, and no row that covers it is more specific. Whatever order is declared, an exception never loses to a row that names only some of its fields.
-- Among equally specific rows, the longest time applies.
-- Shuffling the table changes neither the new time nor the name of the row that gives it.
-- Renaming rows, whether or not they then share names, changes neither the new time nor which row is the first to match.
-- The ties for `lookup` are just the names of the rows that cover the journey, are as specific as the one that applies, and give another time. They come once each, in order of name. Each has the longest time of those rows with its name, which is always shorter than the one that applies.
-- The ties for `journeys`, `compare` and `season` are just the pairs of equally specific rows that share a journey and give different times, once each. A tie's example is a journey that both rows cover and that the longer one applies to. It has none only if there's no such journey.
-- If any journey's first matching row has a different time from the row that applies, that pair of rows gets just one example. Every example is such a journey.
-- The search among flight numbers and dates for an example always ends.
-- `compare` finds each terminal and airline that the table names and no flight has, and each terminal that a flight has and the table doesn't name, unless the table names none. It finds no other codes, and those of each kind come once each, in ASCII order.
-- **As long as the C code returns the first matching row,** `compare` finds every connection that one lookup allows and the other doesn't, once each, and no other, however long the times are. Each has the right gap and the right old and new times. It becomes possible just when its gap is at least the new time and less than the old, and too tight in the opposite case, so exactly the required minutes are enough. This proof stops at `pass_on`, the one line that hands each connection to the report.
+These hold for every table, order, journey and timetable. They have three limits:
+- They start once the files have been read, and stop before the answers are sorted, counted and printed.
+- They take the old answer to be the first matching row. That the C code returns that row is only tested.
+- They say that an answer is right, and not that a command will finish, or how soon.
 
-`season` uses `compare`'s searches for codes and connections, on the schedule written out. Each of its own parts is proved separately, and only tests show that they're joined up rightly.
-- A schedule's period is written out as just the dates in it that fall on its days, once each, by the calendar's days of the week.
-- `season` remembers the C code's answers. If those were the first matching rows, so is each one that it reuses on another date.
-- A connection that's gathered adds its arrival's date to the recurring connection with the same flights, clock times and gap, in the group with its section and its rows' names and times, and to no other.
-- A recurring connection's periods have each of its dates exactly as often as it was found, and no other date. Unless a date was found twice, each period starts on one of the dates, ends at the latest that leaves no hole, and has just the weekdays that its dates fall on.
+**The new time**
+- A row covers a journey just when the journey fits every cell that's filled in.
+- Only filled-in cells make a row more specific, and a range only does if it leaves out some flight number or date.
+- Every journey gets the time of the most specific row that covers it. Whatever the declared order, an exception never loses to a row that names only some of its fields.
+- Among equally specific rows, the longest time applies.
+- Shuffling the table changes neither the new time nor the name that's shown with it.
+- Renaming rows changes neither the old time nor the new, even if they then share a name.
+
+**Ties and concealed exceptions**
+- `lookup` finds the rows that cover the journey and are as specific as the one that applies, but give a shorter time. It gives each of their names once, in order, with the longest of that name's tied times, and gives no other name.
+- `journeys`, `compare` and `season` find every pair of equally specific rows that share a journey and give different times, once each, and no other pair.
+- A tie's example is a journey that both rows cover, and on which the longer row applies. It's left out only if there's no such journey.
+- If the old lookup stops at one row, but another applies and gives a different time, `journeys` finds just one example for that pair of rows. Every example really shows that.
+- The search among flight numbers and dates for an example always ends.
+
+**`compare`**
+- It finds every connection that one lookup allows and the other doesn't, once each, and no other, however long the times are. Each has the right gap, and the right old and new times.
+- A connection becomes possible if its gap is at least the new time and less than the old. It becomes too tight if its gap is at least the old time and less than the new. So exactly the required minutes are enough.
+- It finds each terminal and airline that the table names and no flight has. If the table names any terminal, it also finds each terminal that only the timetable has. It finds no other codes, and those of each kind come once each, in ASCII order.
+
+**`season`** uses `compare`'s searches on the schedule written out. Its own steps are proved one by one, but **it's only tested that they add up to the connections that `compare` lists.**
+- The dates for a schedule's line are just those in its period that fall on its days, once each. Making a flight for each date is part of reading the file.
+- An old answer that's reused on another date, to save time, is right for that date too.
+- Each connection is put in the group for its section, names and times. There it's filed by its arrival's date, under its own flights, clock times and gap, and nowhere else.
+- A recurring connection's periods have each of its dates exactly as often as it was found, and no other date.
+- Unless a date was found twice, each period starts on one of the dates, ends at the latest that leaves no hole, and has just the weekdays that its dates fall on.
 
 ## What's only tested
 - That the C code returns the first matching row.
@@ -113,7 +126,7 @@ These hold for every table, order, journey and timetable, once they've been read
 - That `season` takes no longer than `compare` on 210 days of 1,300 daily flights.
 - That each command as a whole finishes, and doesn't crash.
 
-The tests compare each command's whole output with a plain model's, on generated files with values from the ends of every range, and with names that are shared and that aren't. test/large.py checks the built program against a separate Python version on 2,000 rows, and tries a month of flights, a table of 70,000 rows and a season of 731 days. Other tests write out what `season` prints, and check it against `compare`.
+The tests compare each command's whole output with a plain model's, on generated files with values from the ends of every range, and with names that are shared and that aren't. test/large.py checks the built program against a separate Python version on 2,000 rows, and tries a month of flights, `lookup` on a table of 70,000 rows, and a season of 731 days. Other tests write out what `season` prints, and check it against `compare`.
 
 ## What's checked as it runs
 A file is refused unless the table has a standard row, the order has each field once, and every cell is in range. If the C code finds no row, or one beyond the table, the program stops with exit code 101. Its answer isn't checked further.
