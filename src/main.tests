@@ -878,6 +878,27 @@ test "a mistake is reported with its file and line" with scenarios {
   })
 }
 
+test "every command refuses a table of hours and minutes" with scenarios {
+  command = each(
+    "lookup table order 2027-03-01 BA-1@5 BA-2@5",
+    "journeys table order",
+    "compare table order timetable",
+    "season table order schedule",
+  )
+  with_example(() => {
+    write_table("""
+      within-5,5,,,5,,,,,0100
+      3-to-5,3,,,5,,,,,0130
+      ba-shuttle,5,BA,1300-1499,5,BA,,,,0045
+      summer-works,3,,,5,,,2027-06-01,2027-08-31,0200
+      train-closed,3,,,5,,,2027-08-15,2027-09-15,0145
+      standard,,,,,,,,,0115
+      """)
+    expect run_command(command)
+      == refused("table:2: minutes can't begin with 0, so write plain minutes, such as 90 for 0130")
+  })
+}
+
 test "a flight that's written wrongly is refused" with scenarios {
   flight = each("BA1@5", "BA-1", "BA-0@5", "BA-1@")
   with_example(() => {
