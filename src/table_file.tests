@@ -90,6 +90,24 @@ test "a bad cell is refused, with its line and column" {
   expect refusal("x,5") != "accepted"
 }
 
+fn read_minutes(written: Str) -> Minutes? {
+  exception("x,,,,,,,,,{written}").minutes catch _ { none }
+}
+
+// Any other spelling may have been meant as hours and minutes.
+test "a time is read just when it's written as a report would show it" (minutes: u16) {
+  expect read_minutes("{minutes}") == Int(minutes)
+  for width in 1..=6 {
+    for mark in ["", ":", ".", "h", " ", "_", "+"] {
+      written = "{(minutes / 60).zero_pad(width)}{mark}{(minutes % 60).zero_pad(2)}"
+      if read_minutes(written) is some(found) { expect "{found}" == written }
+    }
+
+    padded = minutes.zero_pad(width)
+    expect (read_minutes(padded) is not none) == (padded == "{minutes}")
+  }
+}
+
 test "a bad range of flights is refused" {
   flights = each("0", "10000", "200-100", "100-", "-100", "1-2-3", "BA1")
   expect refusal("x,,,{flights},,,,,,5").starts_with("arrival_flights must be")
