@@ -75,7 +75,7 @@ An exception that takes several rows can give them all one name, wherever they a
 - Concealed exceptions and ties still have a line for each pair of rows. Ties with the same two names go in the ASCII order of their lines.
 
 ## The files
-- **The table** ([example](example/table.csv)) is CSV. Each row has a name and its minutes. It may ask for a terminal, an airline and flights (`117` or `100-199`) on either side, and for a first and a last date. An empty cell covers anything, and a range includes both ends. A range that leaves nothing out counts as an empty cell. That's flights `1-9999`, or dates whose first is empty or `0000-01-01` and whose last is empty or `9999-12-31`. The table needs a standard row, which has no conditions.
+- **The table** ([example](example/table.csv)) is CSV. Each row has a name and its minutes. Write plain minutes, such as `90`: `0130` is refused, as is any number of two or more digits that begins with 0, but `130` is 130 minutes. It may ask for a terminal, an airline and flights (`117` or `100-199`) on either side, and for a first and a last date. An empty cell covers anything, and a range includes both ends. A range that leaves nothing out counts as an empty cell. That's flights `1-9999`, or dates whose first is empty or `0000-01-01` and whose last is empty or `9999-12-31`. The table needs a standard row, which has no conditions.
 - **The order** ([example](example/order.txt)) lists all seven fields, starting with the one that matters most. Of two rows that cover a journey, the more specific is the one that names the first field that only one of them names.
 - **The timetable** ([example](example/timetable.csv)) is CSV, with a row for each arrival and departure. A time is the airport's local time, with its offset from UTC. One that ends in `Z` or `-00:00` is refused, since it doesn't give the local date. Where the airport's clocks do show UTC, write `+00:00`. **Don't convert a timetable to UTC.** The program isn't told the time zone, so UTC that's written as `+00:00` is taken for local time, and can get the wrong date's rows.
 - **The schedule** ([example](example/schedule.csv)) is CSV, and is read by the timetable's rules. A line stands for a flight on each of its `days` from `first_date` to `last_date`, both included. `days` has digits from 1 (Monday) to 7 (Sunday), in any order and none twice. Dots, zeros and spaces are ignored, so `135`, `1.3.5..` and `1030500` are alike. `time` is what follows the T in a timetable's time, so a period across a change of the clocks takes two lines. A schedule is refused if:

@@ -56,7 +56,7 @@ fn read_row(cells: Cells) -> Row {
     arrival: read_side(cells, "arrival"),
     departure: read_side(cells, "departure"),
     days: read_days(cells),
-    minutes: cells.required("minutes", "a whole number, 0 or more", parse_minutes),
+    minutes: read_minutes(cells),
   }
 }
 
@@ -78,6 +78,18 @@ fn read_days(cells: Cells) -> Days {
   (first, last) = (first_day else row.all_days.first, last_day else row.all_days.last)
   if first > last { fail cells.mistake("first_date is after last_date") }
   Span { first, last }
+}
+
+fn read_minutes(cells: Cells) -> Minutes {
+  minutes = cells.required("minutes", "a whole number, 0 or more", parse_minutes)
+
+  // Connection times are often written as hours and minutes, which only a leading 0 gives away.
+  written = cells.get("minutes")
+  if written.size > 1 and written.starts_with("0") {
+    fail cells.mistake("minutes can't begin with 0, so write plain minutes, such as 90 for 0130")
+  }
+
+  minutes
 }
 
 fn parse_name(text: Str) -> Text? {

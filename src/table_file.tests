@@ -90,21 +90,21 @@ test "a bad cell is refused, with its line and column" {
   expect refusal("x,5") != "accepted"
 }
 
-fn read_minutes(written: Str) -> Minutes? {
+fn minutes_in(written: Str) -> Minutes? {
   exception("x,,,,,,,,,{written}").minutes catch _ { none }
 }
 
 // Any other spelling may have been meant as hours and minutes.
 test "a time is read just when it's written as a report would show it" (minutes: u16) {
-  expect read_minutes("{minutes}") == Int(minutes)
+  expect minutes_in("{minutes}") == Int(minutes)
   for width in 1..=6 {
     for mark in ["", ":", ".", "h", " ", "_", "+"] {
       written = "{(minutes / 60).zero_pad(width)}{mark}{(minutes % 60).zero_pad(2)}"
-      if read_minutes(written) is some(found) { expect "{found}" == written }
+      if minutes_in(written) is some(found) { expect "{found}" == written }
     }
 
     padded = minutes.zero_pad(width)
-    expect (read_minutes(padded) is not none) == (padded == "{minutes}")
+    expect (minutes_in(padded) is not none) == (padded == "{minutes}")
   }
 }
 
