@@ -198,6 +198,69 @@ test "a code counts on either side and in either case, and terminals come first"
   })
 }
 
+test "a timetable that's cut short before its departures gets a warning" with scenarios {
+  with_example(() => {
+    write_timetable(example_timetable.lines()[1..3].join("\n"))
+    expect run_command("compare table order timetable") == printed("""
+      Codes that only one file has: 2
+        departure terminal 5 is only in the table
+        departure airline BA is only in the table
+      Now possible: 0
+      Now too tight: 0
+      Equally specific rows that disagree: 1
+        120 min (summer-works) over 105 min (train-closed), as on 2027-08-15 OTHER-1@3 OTHER-1@5
+      """)
+  })
+}
+
+test "an airline that's misspelled on just the departures gets a warning" with scenarios {
+  with_example(() => {
+    write_file("schedule", example_schedule.replace("departure,BA,", "departure,BAW,"))
+    expect run_command("season table order schedule") == printed("""
+      Codes that only one file has: 1
+        departure airline BA is only in the table
+      Now possible: 0
+      Now too tight: 20
+        old 90 min (3-to-5), new 120 min (summer-works): 13
+          AA-100@3 BAW-175@5, 07:30 to 09:00 (90 min): 2027-08-02 to 2027-08-30, days 1.3.5..
+        old 90 min (3-to-5), new 105 min (train-closed): 7
+          AA-100@3 BAW-175@5, 07:30 to 09:00 (90 min): 2027-09-01 to 2027-09-15, days 1.3.5..
+      Equally specific rows that disagree: 1
+        120 min (summer-works) over 105 min (train-closed), as on 2027-08-15 OTHER-1@3 OTHER-1@5
+      """)
+  })
+}
+
+test "the warnings go by kind and then code, whatever their side" with scenarios {
+  with_example(() => {
+    write_table("""
+      2-to-4,2,,,4,,,,,90
+      3-to-5,3,,,5,,,,,130
+      ib-to-aa,,ib,,,AA,,,,0
+      ba-to-qr,,BA,,,QR,,,,45
+      standard,,,,,,,,,75
+      """)
+    write_timetable("""
+      arrival,BA,1403,3,2027-08-20T08:00+01:00
+      arrival,AA,100,4,2027-08-20T08:10+01:00
+      departure,QR,8,5,2027-08-20T09:00+01:00
+      departure,IB,3171,2F,2027-08-20T09:30+01:00
+      """)
+    expect run_command("compare table order timetable") == printed("""
+      Codes that only one file has: 5
+        terminal 2 is only in the table
+        terminal 2F is only in the timetable
+        departure terminal 4 is only in the table
+        departure airline AA is only in the table
+        arrival airline IB is only in the table
+      Now possible: 1
+        2027-08-20 BA-1403@3 QR-8@5, 08:00 to 09:00 (60 min): old 130 min (3-to-5), new 45 min (ba-to-qr)
+      Now too tight: 0
+      Equally specific rows that disagree: 0
+      """)
+  })
+}
+
 test "the timetable's terminals aren't listed if the table names none" with scenarios {
   with_example(() => {
     write_table("standard,,,,,,,,,75\nba,,BA,,,BA,,,,45")
