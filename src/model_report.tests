@@ -73,26 +73,34 @@ pub fn model_journeys(times: MinimumTimes) -> Text {
 fn model_codes(world: WideWorld) -> Text {
   sides = world.times.rows.flat_map(row => [row.arrival, row.departure])
   legs = (world.arrivals + world.departures).map(flight => flight.leg)
-  var terminals = List<Text>(), airlines = List<Text>()
-  for side in sides {
-    if side.terminal is some(code) and not legs.any(leg => leg.terminal == code) {
-      terminals.push_unique("terminal {code} is only in the table")
-    }
 
-    if side.airline is some(code) and not legs.any(leg => leg.airline == code) {
-      airlines.push_unique("airline {code} is only in the table")
+  // Each line comes after its code, which it's sorted by.
+  var terminals = List<(Text, Text)>(), airlines = List<(Text, Text)>()
+  for row in world.times.rows {
+    for (word, side, flights) in [
+      ("arrival", row.arrival, world.arrivals),
+      ("departure", row.departure, world.departures),
+    ] {
+      if side.terminal is some(code) and not flights.any(flight => flight.leg.terminal == code) {
+        start = if legs.any(leg => leg.terminal == code) { "{word} terminal" } else { "terminal" }
+        terminals.push_unique((code, "{start} {code} is only in the table"))
+      }
+
+      if side.airline is some(code) and not flights.any(flight => flight.leg.airline == code) {
+        start = if legs.any(leg => leg.airline == code) { "{word} airline" } else { "airline" }
+        airlines.push_unique((code, "{start} {code} is only in the table"))
+      }
     }
   }
 
   named = sides.filter_map(side => side.terminal)
   for leg in legs {
     if not named.is_empty() and not named.has(leg.terminal) {
-      terminals.push_unique("terminal {leg.terminal} is only in the timetable")
+      terminals.push_unique((leg.terminal, "terminal {leg.terminal} is only in the timetable"))
     }
   }
 
-  // A space sorts before any letter or digit, so the lines sort as their codes do.
-  lines = terminals.sorted() + airlines.sorted()
+  lines = (terminals.sorted() + airlines.sorted()).map(each => each.1)
   if lines.is_empty() { "" } else { model_section("Codes that only one file has", lines) }
 }
 

@@ -37,6 +37,12 @@ spec fn names_a_terminal(rows: [Row]) -> Bool {
   }
 }
 
+spec fn is_flown_or_listed(side: Side, flights: [Flight], kind: Kind, listed: [Unmatched]) -> Bool {
+  code = (if kind == :terminal { side.terminal } else { side.airline }) else return true
+  any_flight_has(flights, kind, code)
+    or any each in listed { each.code == code and each.only_in == :table }
+}
+
 fn codes_in_table(rows: [Row], kind: Kind) -> Set<Code> {
   claim every code: Code { result.has(code) == table_has(rows, kind, code) }
 
@@ -85,6 +91,12 @@ pub fn find_all(rows: [Row], timetable: Timetable, kind: Kind) -> List<Unmatched
         and names_a_terminal(rows)
         and timetable_has(timetable, kind, code)
         and not table_has(rows, kind, code))
+  }
+
+  // If a row's code leaves it with no flight to cover, that's never kept quiet.
+  claim every row in rows {
+    is_flown_or_listed(row.arrival, timetable.arrivals, kind, result)
+      and is_flown_or_listed(row.departure, timetable.departures, kind, result)
   }
 
   claim every at in 1..result.size { result[at - 1].code < result[at].code }
