@@ -11,7 +11,7 @@
 5. Every exception whose time the old order concealed gets an example journey, and the example really shows it.
 6. The comparison lists every connection that becomes possible or too tight, and no other, however long the times are.
 7. The old answer is the C lookup's: the first row that matches.
-8. If the table names a terminal or an airline that no flight has, `compare` and `season` tell me.
+8. If the table names a terminal or an airline on a side where no flight has it, `compare` and `season` tell me.
 9. Writing a range that leaves nothing out, in place of an empty cell, never changes any output.
 10. Writing out the periods that `season` prints gives exactly the connections that `compare` lists for the schedule written out, each once, with the same rows and times.
 11. Shuffling the schedule's lines, or splitting one into several that give the same flights, never changes the report.
@@ -32,7 +32,7 @@
 - 999 and 9999 are ordinary minutes, so a connection that they make too tight is listed even if it departs days later. A long time costs only in line with the connections that its row covers. Where it covers none, a month's comparison takes at most twice as long as without it.
 - An example uses the lowest flight numbers of the free range that was found, on its day nearest to 2027-01-01. Its flights needn't be in any timetable. If the table uses the code OTHER, the stand-in is OTHER2, and so on.
 - Terminals and airlines are ASCII letters and digits, in either case. Apart from that they have to be spelled alike in both files, so T5 isn't 5. ANY or ALL in the table is just another code.
-- In `compare`'s warning, a file has a code if it's on either side, arrival or departure. Each is listed once, in capitals, with terminals before airlines and each kind in ASCII order. The section is left out if it would be empty.
+- In `compare`'s warning, a terminal is only in the timetable if the table has it on neither side. Each code is listed once at most, in capitals, with terminals before airlines and each kind in ASCII order, whatever the side. The section is left out if it would be empty.
 - Flight numbers are from 1 to 9999, with no letter after them. Times are whole minutes, in the years 0 to 9999, both locally and in UTC. 24:00 has the next day's date. The minutes have to be written, even if they're 00.
 - A CSV file's columns may be in any order. An unknown one is refused in the table, where it could be a condition, and ignored in the timetable and the schedule. Spaces around a cell and rows of empty cells are ignored. Any other row needs a cell for each column, and a column that's used can't be repeated.
 - Files are UTF-8. A quoted cell that has a line break and as many commas as a whole row is refused, even in a column that's ignored, since stray quotes may have swallowed a row.

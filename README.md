@@ -41,6 +41,11 @@ If the two files spell a code differently, its rows cover no flight, so `compare
 
 It lists the terminals and airlines that the table names and no flight has. It also lists the terminals that only the timetable has, unless the table names no terminal at all. An airline that's only in the timetable isn't listed, as most have no exceptions.
 
+If the table names a code on one side, and flights have it only on the other, its line says which side is missing. With BA spelled BAW on the example's departures, that's:
+
+    Codes that only one file has: 1
+      departure airline BA is only in the table
+
 `season` compares a whole season from its schedule. It has the sections and counts that `compare` prints for the schedule written out day by day, but gathers the connections.
 
     $ tmp/main season example/table.csv example/order.txt example/schedule.csv
@@ -107,7 +112,7 @@ These hold for every table, order, journey and timetable. They have three limits
 **`compare`**
 - It finds every connection that one lookup allows and the other doesn't, once each, and no other, however long the times are. Each has the right gap, and the right old and new times.
 - A connection becomes possible if its gap is at least the new time and less than the old. It becomes too tight if its gap is at least the old time and less than the new. So exactly the required minutes are enough.
-- It finds each terminal and airline that the table names and no flight has. If the table names any terminal, it also finds each terminal that only the timetable has. It finds no other codes, and those of each kind come once each, in ASCII order.
+- It finds each terminal and airline that the table names on a side where no flight has it. It gives the side just when flights have the code on the other. If the table names any terminal, it also finds each terminal that only the timetable has. It finds no other codes, and those of each kind come once each, in ASCII order.
 
 **`season`** uses `compare`'s searches on the schedule written out. Its own steps are proved one by one, but **it's only tested that they add up to the connections that `compare` lists.**
 - The dates for a schedule's line are just those in its period that fall on its days, once each. Making a flight for each date is part of reading the file.

@@ -167,7 +167,7 @@ test "compare begins with the codes that only one file has" with scenarios {
   })
 }
 
-test "a code counts on either side and in either case, and terminals come first" with scenarios {
+test "a code counts in either case, and terminals come first" with scenarios {
   with_example(() => {
     write_table("""
       within-2e,2e,,,2e,,,,,60
@@ -185,9 +185,10 @@ test "a code counts on either side and in either case, and terminals come first"
       departure,AF,22,10,2027-03-01T08:55+01:00
       """)
     expect run_command("compare table order timetable") == printed("""
-      Codes that only one file has: 4
+      Codes that only one file has: 5
         terminal 10 is only in the timetable
         terminal 2F is only in the timetable
+        departure terminal 4 is only in the table
         terminal 9 is only in the table
         airline ANY is only in the table
       Now possible: 1
@@ -401,6 +402,9 @@ test "a recurring connection has the dates and days of its arrival" with scenari
       departure,BA,17,5,2027-08-25,2027-09-01,3,01:40+01:00
       """)
     expect run_command("season table order schedule") == printed("""
+      Codes that only one file has: 2
+        arrival terminal 5 is only in the table
+        arrival airline BA is only in the table
       Now possible: 0
       Now too tight: 6
         old 90 min (3-to-5), new 120 min (summer-works): 5

@@ -97,7 +97,8 @@ fn code_section(times: MinimumTimes, timetable: Timetable) -> Text {
   var lines = List<Text>()
   for kind in Kind.all {
     for found in unmatched.find_all(times.rows, timetable, kind) {
-      lines.push("{kind.name} {found.code} is only in the {found.only_in.name}")
+      side = found.side.map(direction => "{direction.name} ") else ""
+      lines.push("{side}{kind.name} {found.code} is only in the {found.only_in.name}")
     }
   }
 
