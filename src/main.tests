@@ -966,6 +966,18 @@ test "every command refuses a table of hours and minutes" with scenarios {
   })
 }
 
+const open_quote = "a quoted cell has a line break, or a quote isn't closed"
+
+test "stray quotes can't swallow a flight, even one that's a cell short" with scenarios {
+  (first, second) = each((",,\"", ",\""), (",,\"two\nlines\"", ",,"))
+  lines = example_timetable.lines()
+  rest = lines[3..].map(line => "{line},,\n").join("")
+  with_example(() => {
+    write_file("timetable", "{lines[0]},n1,n2\n{lines[1]}{first}\n{lines[2]}{second}\n{rest}")
+    expect run_command("compare table order timetable") == refused("timetable:2: {open_quote}")
+  })
+}
+
 test "a flight that's written wrongly is refused" with scenarios {
   flight = each("BA1@5", "BA-1", "BA-0@5", "BA-1@")
   with_example(() => {
