@@ -17,6 +17,7 @@
 11. Shuffling the schedule's lines, or splitting one into several that give the same flights, never changes the report.
 12. Giving rows the same name never changes the minutes that either lookup gives a journey.
 13. A table whose names are all different gives the same output as it did before names could be shared.
+14. No quote in a file can silently lose a row.
 
 ## Other rules
 - A narrower range is as specific as a wider one, unless the wider one leaves nothing out. So flights 100-109 and flights 100-199 are equally specific.
@@ -35,7 +36,7 @@
 - In `compare`'s warning, a terminal is only in the timetable if the table has it on neither side. Each code is listed once at most, in capitals, with terminals before airlines and each kind in ASCII order, whatever the side. The section is left out if it would be empty.
 - Flight numbers are from 1 to 9999, with no letter after them. Times are whole minutes, in the years 0 to 9999, both locally and in UTC. 24:00 has the next day's date. The minutes have to be written, even if they're 00.
 - A CSV file's columns may be in any order. An unknown one is refused in the table, where it could be a condition, and ignored in the timetable and the schedule. Spaces around a cell and rows of empty cells are ignored. Any other row needs a cell for each column, and a column that's used can't be repeated.
-- Files are UTF-8. A quoted cell that has a line break and as many commas as a whole row is refused, even in a column that's ignored, since stray quotes may have swallowed a row.
+- Files are UTF-8. A lone CR in a quoted cell counts as a line break.
 - In the order's file, blank lines and anything after a # are ignored.
 - The first mistake in a file stops the command, and nothing is printed but the message.
 - Ties are listed by the longer row's name, then the shorter row's, and then in the ASCII order of their lines. Shuffling the table changes neither their order nor their examples.

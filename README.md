@@ -88,6 +88,8 @@ An exception that takes several rows can give them all one name, wherever they a
   - two lines give the same direction, airline, flight number, local date and clock time, whatever their terminals and offsets
   - it spans more than 731 days, from its earliest `first_date` to its latest `last_date`
 
+In all three CSV files, a row is one line. A quoted cell that has a line break is refused, even in a column that's ignored, since stray quotes may have swallowed a row.
+
 ## What's proved
 These hold for every table, order, journey and timetable. They have three limits:
 - They start once the files have been read, and stop before the answers are sorted, counted and printed.
@@ -124,6 +126,7 @@ These hold for every table, order, journey and timetable. They have three limits
 ## What's only tested
 - That the C code returns the first matching row.
 - Reading the files. That includes turning a local time and its offset into a date and an instant, and reading an empty cell and a range that leaves nothing out as the same thing.
+- That no quote can lose a row.
 - That a bad schedule is refused, and that shuffling or splitting its lines doesn't change the report.
 - That a report prints all that was found, with the right words and counts and in the right order, and the exit codes.
 - Which of the possible journeys is chosen as an example, that shuffling the table doesn't change a tie's, and which row is named if equally specific ones give the same time.

@@ -33,50 +33,53 @@ pub fn read_csv(
   allows_other_columns: Bool,
   handle: fn(Cells) fails Mistake,
 ) {
-  {
-    trimmed = csv.repair(text, ',', csv.Leniency { trim_around_quotes: true })
-    var reader = csv.reader(trimmed, ',')
-    names = if next_row(edit reader) {
-      reader.row.map(name => name.trim().lower_ascii())
-    } else {
-      []
-    }
+  trimmed = csv.repair(text, ',', csv.Leniency { trim_around_quotes: true })
+  lines = trimmed.lines()
+  var reader = csv.line_reader(','), line: Size = 0
+  reader.max_row_bytes = trimmed.size + 1
+  names = if next_row(edit reader, lines, edit line) {
+    reader.row.map(name => name.trim().lower_ascii())
+  } else {
+    []
+  }
 
-    for column in columns {
-      count = names.count(name => name == column)
-      if count == 0 { fail Mistake { message: "there's no column named {column}" } }
-      if count > 1 {
-        fail csv.ParseError { line: reader.line, kind: :duplicate_column }
-      }
-    }
+  for column in columns {
+    count = names.count(name => name == column)
+    if count == 0 { fail Mistake { message: "there's no column named {column}" } }
+    if count > 1 { fail bad_csv(line, :duplicate_column) }
+  }
 
-    for name in names {
-      if not allows_other_columns and not columns.has(name) {
-        fail Mistake { message: "the column \"{name}\" isn't known" }
-      }
+  for name in names {
+    if not allows_other_columns and not columns.has(name) {
+      fail Mistake { message: "the column \"{name}\" isn't known" }
     }
+  }
 
-    while next_row(edit reader) {
-      if reader.row.size != names.size {
-        fail csv.ParseError { line: reader.line, kind: :wrong_cell_count }
-      }
-
-      handle(Cells { names, row: reader.row, line: reader.line })
-    }
-  } catch csv.ParseError(e) {
-    fail Mistake { line: e.line, message: "{e.kind.message()}" }
+  while next_row(edit reader, lines, edit line) {
+    if reader.row.size != names.size { fail bad_csv(line, :wrong_cell_count) }
+    handle(Cells { names, row: reader.row, line })
   }
 }
 
-// Skips rows of empty cells, which spreadsheets often save, however many cells they have.
-fn next_row(edit reader: csv.Reader) -> Bool {
-  while reader.next() {
-    // Two stray quotes make one cell of all that's between them, including a row's worth of commas.
-    if reader.row.any(cell => cell.has('\n') and cell.count(",") >= reader.row.size - 1) {
-      fail Mistake { line: reader.line, message: "a quoted cell seems to run on into the next row" }
+fn bad_csv(line: Int, kind: csv.ErrorKind) -> Mistake {
+  Mistake { line, message: "{kind.message()}" }
+}
+
+// Reads the next row after `line`, and moves `line` on to it. Skips rows of empty cells, which
+// spreadsheets often save, however many cells they have.
+fn next_row(edit reader: csv.LineReader, lines: [Str], edit line: Size) -> Bool {
+  while lines.get(line) is some(text) {
+    line += 1
+    step = reader.add_line(text)
+    if step is :invalid(kind) { fail bad_csv(line, kind) }
+
+    // Two stray quotes would make one cell of all that's between them, so a row has just one line.
+    // A CR that the reader has let through is between quotes.
+    if reader.is_mid_row() or text.has('\r') {
+      fail Mistake { line, message: "a quoted cell has a line break, or a quote isn't closed" }
     }
 
-    if not reader.row.all(cell => cell.is_blank()) { return true }
+    if step is :row and not reader.row.all(cell => cell.is_blank()) { return true }
   }
 
   false

@@ -51,3 +51,8 @@ test "a quoted cell with a line break is refused where its row starts, whatever 
   expect mistake_in("{before}{note.written}\n2,{later.written}\n3,\n")
     == Mistake { line, message: "a quoted cell has a line break, or a quote isn't closed" }
 }
+
+test "a row may be of any length" {
+  long = "x".repeat(3_000_000)
+  expect ids_in("id\n{long}{each("", "\n", "\r\n")}") == ["{long}"]
+}

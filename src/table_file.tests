@@ -86,7 +86,8 @@ test "a bad cell is refused, with its line and column" {
   expect refusal("x,,,,,,,2027-02-29,,5") == "first_date must be empty or a date like 2027-03-28"
   expect refusal("x,,,,,,,2027-03-02,2027-03-01,5") == "first_date is after last_date"
   expect refusal(",,,,,,,,,5") == "name must be one line of text"
-  expect refusal("\"a\nb\",,,,,,,,,5") == "name must be one line of text"
+  expect refusal("a\u{2028}b,,,,,,,,,5") == "name must be one line of text"
+  expect refusal("\"a\nb\",,,,,,,,,5") == "a quoted cell has a line break, or a quote isn't closed"
   expect refusal("x,5") != "accepted"
 }
 

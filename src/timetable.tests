@@ -129,11 +129,11 @@ test "a time with no offset is refused, however it's punctuated" (day: u16, minu
   }
 }
 
-table Note   | written: Str                | is_stray: Bool {
+table Note   | written: Str                | is_bad: Bool {
   empty      | ""                          | false
   plain      | "daily"                     | false
   quoted     | "\"Mon, Tue, \"\"Wed\"\"\"" | false
-  two_lines  | "\"daily,\nin summer\""     | false
+  two_lines  | "\"daily,\nin summer\""     | true
   ditto      | "\""                        | true
   spaced     | " \" "                      | true
   only_opens | "\"daily"                   | true
@@ -151,7 +151,7 @@ test "whatever the notes hold, every flight is read or the file is refused" (not
   }
 
   timetable = parse(text) catch _ {
-    expect notes.any(note => note.is_stray)
+    expect notes.any(note => note.is_bad)
     return
   }
 
