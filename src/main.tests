@@ -326,6 +326,34 @@ test "a connection that a long time makes too tight is listed, even days later" 
   })
 }
 
+test "a standard row of 9999 only counts where a lookup gives it" with scenarios {
+  with_example(() => {
+    write_table("""
+      within-5,5,,,5,,,,,60
+      ba-shuttle,5,BA,1300-1499,5,BA,,,,45
+      standard,,,,,,,,,9999
+      5-to-3,5,,,3,,,2027-08-21,,90
+      """)
+    write_timetable("""
+      arrival,BA,1403,5,2027-08-20T08:00+01:00
+      arrival,BA,1403,5,2027-08-21T08:00+01:00
+      departure,BA,117,5,2027-08-20T08:45+01:00
+      departure,BA,117,5,2027-08-24T08:45+01:00
+      departure,AA,101,3,2027-08-24T10:00+01:00
+      departure,AA,103,3,2027-08-28T06:38+01:00
+      departure,AA,105,3,2027-08-28T06:39+01:00
+      """)
+    expect run_command("compare table order timetable") == printed("""
+      Now possible: 3
+        2027-08-20 BA-1403@5 BA-117@5, 08:00 to 08:45 (45 min): old 60 min (within-5), new 45 min (ba-shuttle)
+        2027-08-21 BA-1403@5 AA-101@3, 08:00 to 10:00 (4440 min): old 9999 min (standard), new 90 min (5-to-3)
+        2027-08-21 BA-1403@5 AA-103@3, 08:00 to 06:38 (9998 min): old 9999 min (standard), new 90 min (5-to-3)
+      Now too tight: 0
+      Equally specific rows that disagree: 0
+      """)
+  })
+}
+
 test "connections are listed by the time of arrival, and then of departure" with scenarios {
   with_example(() => {
     listed = compared("""

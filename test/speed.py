@@ -1,0 +1,60 @@
+#!/usr/bin/env python3
+"""Checks the promises of speed that compare one run of the built program with another."""
+import datetime
+import os
+import subprocess
+import time
+
+ORDER = ["departure_flights", "arrival_flights", "departure_airline", "arrival_airline",
+         "departure_terminal", "arrival_terminal", "dates"]
+HEADER = ("name,arrival_terminal,arrival_airline,arrival_flights,"
+          "departure_terminal,departure_airline,departure_flights,first_date,last_date,minutes")
+DAYS = [datetime.date(2027, 3, 28) + datetime.timedelta(number) for number in range(210)]
+FLIGHTS = [(f"{direction},BA,{n},{2 + n % 4}", f"{5 + n // 36:02}:{n * 7 % 60:02}+01:00")
+           for direction in ("arrival", "departure") for n in range(1, 651)]
+PAIRS = [f"{a}-to-{d},{a},,,{d},,,,,{60 if a == d else 90}" for a in "2345" for d in "2345"]
+
+
+def write(path, *lines):
+    with open(path, "w") as file:
+        print(*lines, sep="\n", file=file)
+
+
+def write_timetable(path, days):
+    write(path, "direction,airline,flight,terminal,time",
+          *(f"{flight},{day}T{clock}" for day in days for flight, clock in FLIGHTS))
+
+
+def run(command, table, flights, timeout=None):
+    return subprocess.check_output([os.environ["PROGRAM"], command, table, "order.txt", flights], timeout=timeout)
+
+
+def race(baseline, rival, factor):
+    """Returns both reports, after checking that `rival` takes at most `factor` times as long."""
+    for _ in range(3):  # Other work on the machine may slow one try.
+        start = time.monotonic()
+        report = run(*baseline)
+        try:
+            return report, run(*rival, timeout=factor * (time.monotonic() - start))
+        except subprocess.TimeoutExpired:
+            continue
+    raise AssertionError(f"{rival} took more than {factor} times as long as {baseline}")
+
+
+def expect_no_cost(rows, long_time):
+    """With a long time in place of LONG, both commands print the same in at most three times as long."""
+    for minutes in (90, long_time):
+        write(f"table-{minutes}.csv", HEADER, *(row.replace("LONG", str(minutes)) for row in rows))
+    for command, flights in (("compare", "month.csv"), ("season", "schedule.csv")):
+        usual, long = race((command, "table-90.csv", flights), (command, f"table-{long_time}.csv", flights), 3)
+        assert usual == long and b"Now possible: 0" not in usual
+
+
+write("order.txt", *ORDER)
+write_timetable("month.csv", DAYS[:30])
+write("schedule.csv", "direction,airline,flight,terminal,first_date,last_date,days,time",
+      *(f"{flight},{DAYS[0]},{DAYS[-1]},1234567,{clock}" for flight, clock in FLIGHTS))
+
+# The standard row says "no connection unless listed", and every pair of terminals is listed.
+SHUTTLE, STANDARD = "ba-shuttle,5,BA,1-99,5,BA,,,,45", "standard,,,,,,,,,LONG"
+expect_no_cost([*PAIRS, SHUTTLE, STANDARD], 9999)
