@@ -61,19 +61,19 @@ test "it lists the same changes as trying every pair of flights" (drawn: SmallTa
   expect found == expected
 }
 
-test "a row's time costs no lookups but those of connections that it covers" (seed: u16) {
+test "a row's time costs no lookups but those of connections that get it" (seed: u16) {
   world = WideWorld(seed)
   flights = timetable.parse(world.timetable_file())
-  var too_tight_for_a_row = 0
+  var too_tight_for_a_lookup = 0
   for arrival in flights.arrivals {
-    too_tight_for_a_row += flights.departures.count(departure => {
-      world.times.rows.any(row => {
-        model_covers(row, journey_of(arrival, departure))
-          and 0 <= departure.at - arrival.at < row.minutes
-      })
+    too_tight_for_a_lookup += flights.departures.count(departure => {
+      journey = journey_of(arrival, departure)
+      old_row = world.times.rows.filter(row => model_covers(row, journey))[0]
+      new_row = model_new_row(world.times, journey)
+      0 <= departure.at - arrival.at < max(old_row.minutes, new_row.minutes)
     })
   }
 
   each_change(world.times, flights, _ => {})
-  expect OldLookup.first_match.calls.size <= too_tight_for_a_row
+  expect OldLookup.first_match.calls.size <= too_tight_for_a_lookup
 }

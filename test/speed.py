@@ -58,3 +58,11 @@ write("schedule.csv", "direction,airline,flight,terminal,first_date,last_date,da
 # The standard row says "no connection unless listed", and every pair of terminals is listed.
 SHUTTLE, STANDARD = "ba-shuttle,5,BA,1-99,5,BA,,,,45", "standard,,,,,,,,,LONG"
 expect_no_cost([*PAIRS, SHUTTLE, STANDARD], 9999)
+
+# It's the same if the exception comes after it, and if the row isn't the standard one.
+expect_no_cost([*PAIRS, STANDARD, "to-ba,5,BA,1-99,,BA,,,,45"], 9999)
+expect_no_cost([*PAIRS, "dated,,,,,,,2027-01-01,,LONG", "standard,,,,,,,,,90", SHUTTLE], 2**63 - 1)
+
+# Here it takes a row for each departure to keep the long time from every connection.
+ONWARD = [f"onward,,,,,BA,{n},,,{60 + n % 30}" for n in range(1, 651)]
+expect_no_cost([*ONWARD, "to-ba,,,,,BA,,,,LONG", "standard,,,,,,,,,90", "quick,5,BA,1-99,5,BA,1-650,,,45"], 9999)
