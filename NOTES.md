@@ -30,7 +30,7 @@
 - A buried exception with the same time as the row that buried it gets no example, since nothing changes.
 - `journeys`, `compare` and `season` report every tie in the table, even one that other rows settle or that no flight meets. Rows that share a name can tie with each other. `lookup` reports just the rows that tie with the one that applies, with one line for each name.
 - A row names its flights or dates if its range leaves anything out, as even 2-9999 does. Just one of the two dates is enough for that.
-- 999 and 9999 are ordinary minutes, so a connection that they make too tight is listed even if it departs days later. A long time costs only in line with the connections that its row covers. Where it covers none, a month's comparison takes at most twice as long as without it.
+- 999 and 9999 are ordinary minutes, so a connection that they make too tight is listed even if it departs days later. A long time costs only in line with the connections that it changes. Where its row covers none, a month's comparison takes at most twice as long as without it. Where other rows keep it from every connection in both lookups, as with a standard row below every pair of terminals, `compare` and `season` take at most three times as long as with 90.
 - An example uses the lowest flight numbers of the free range that was found, on its day nearest to 2027-01-01. Its flights needn't be in any timetable. If the table uses the code OTHER, the stand-in is OTHER2, and so on.
 - Terminals and airlines are ASCII letters and digits, in either case. Apart from that they have to be spelled alike in both files, so T5 isn't 5. ANY or ALL in the table is just another code.
 - In `compare`'s warning, a terminal is only in the timetable if the table has it on neither side. Each code is listed once at most, in capitals, with terminals before airlines and each kind in ASCII order, whatever the side. The section is left out if it would be empty.

@@ -93,7 +93,7 @@ In all three CSV files, a row is one line. A quoted cell that has a line break i
 ## What's proved
 These hold for every table, order, journey and timetable. They have three limits:
 - They start once the files have been read, and stop before the answers are sorted, counted and printed.
-- They take the old answer to be the first matching row. That the C code returns that row is only tested.
+- They take the old answer to be the first matching row. That the C code returns that row is only tested. `compare` and `season` rely on it too, as they only ask the C code about the connections that would then change.
 - They say that an answer is right, and not that a command will finish, or how soon.
 
 **The new time**
@@ -130,7 +130,7 @@ These hold for every table, order, journey and timetable. They have three limits
 - That a bad schedule is refused, and that shuffling or splitting its lines doesn't change the report.
 - That a report prints all that was found, with the right words and counts and in the right order, and the exit codes.
 - Which of the possible journeys is chosen as an example, that shuffling the table doesn't change a tie's, and which row is named if equally specific ones give the same time.
-- That a row's time only costs lookups of the connections that it covers, and that a long time which covers none doesn't double the time for a month.
+- That a row's time only costs lookups of the connections that get it. A long time that covers none doesn't double the time for a month, and one that other rows keep from every connection doesn't treble it.
 - That `season` takes no longer than `compare` on 210 days of 1,300 daily flights.
 - That each command as a whole finishes, and doesn't crash.
 

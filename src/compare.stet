@@ -1,6 +1,7 @@
 // Finds the connections in a timetable that one lookup allows and the other doesn't.
-import ./departure_index { DepartureIndex, is_rising }
-import ./journey { Journey }
+import ./departure_index { DepartureIndex }
+import ./journey { Journey, Leg }
+import ./matcher { Matcher, Matches }
 import ./minimum_times { MinimumTimes }
 import ./old_lookup { OldTable, gave_first_matches, is_first_match }
 import ./row { Minutes, Row }
@@ -44,58 +45,60 @@ fn first_allowed(departures: InTimeOrder, arrival: Flight, minutes: Minutes) -> 
   departures.partition_point(departure => not is_allowed(departure.at - arrival.at, minutes))
 }
 
-// For a row that covers the arrival.
-spec fn forbids(row: Row, arrival: Flight, departure: Flight) -> Bool {
-  row.departure.covers(departure.leg) and departure.at - arrival.at < row.minutes
+spec fn is_rising(positions: [Size]) -> Bool {
+  every later in 0..positions.size {
+    every step in 0..later { positions[step] < positions[later] }
+  }
 }
 
-// The departure leaves too soon for a row that covers it, but not too soon for all of the rows.
-spec fn is_in_doubt(rows: [Row], arrival: Flight, departure: Flight) -> Bool {
-  (any row in rows { forbids(row, arrival, departure) })
-    and any row in rows { departure.at - arrival.at >= row.minutes }
+// The gap is enough for just one of the two first rows.
+spec fn is_between(old_rows: Matches, new_rows: Matches, departure: Leg, gap: Int) -> Bool {
+  any old_at, old_row in old_rows.matcher.rows {
+    any new_at, new_row in new_rows.matcher.rows {
+      old_rows.is_first(old_at, departure)
+        and new_rows.is_first(new_at, departure)
+        and (gap >= old_row.minutes) != (gap >= new_row.minutes)
+    }
+  }
 }
 
-// Returns the positions of the departures that are worth looking up, in order. Each row adds only
-// those that it covers, so a long time doesn't bring in days of other flights.
-fn in_doubt(
-  rows: [Row],
-  arrival: Flight,
+// Returns the positions of the departures whose connection changes, in order. It goes a group at a
+// time, so a long time doesn't bring in days of flights that don't get it.
+fn changed(
+  index: DepartureIndex,
   departures: InTimeOrder,
-  edit index: DepartureIndex,
+  arrival: Flight,
+  old_rows: Matches,
+  new_rows: Matches,
 ) -> List<Size> {
-  require not rows.is_empty()
   proved require index.flights == departures
+  proved require old_rows.matcher.sides == index.sides and new_rows.matcher.sides == index.sides
 
-  claim index.flights == departures
   claim every at: Size {
-    result.has(at) == (at < departures.size and is_in_doubt(rows, arrival, departures[at]))
+    result.has(at)
+      == (at < departures.size
+        and is_between(old_rows, new_rows, departures[at].leg, departures[at].at - arrival.at))
   }
 
   claim is_rising(result)
 
-  shortest = rows.map(row => row.minutes).min() else panic("there's a row")
-  var start = first_allowed(departures, arrival, shortest), found = Set<Size>()
-  for done, row in rows {
-    invariant every at in found {
-      at < departures.size and is_in_doubt(rows, arrival, departures[at])
+  start = first_allowed(departures, arrival, 0)
+  end = first_allowed(departures, arrival, max(old_rows.longest(), new_rows.longest()))
+  groups = index.groups_for(start, end)
+  var found = Set<Size>()
+  for done, group in groups {
+    invariant every at: Size {
+      found.has(at)
+        == (at < departures.size
+          and groups[..done].has(index.group_of[at])
+          and is_between(old_rows, new_rows, departures[at].leg, departures[at].at - arrival.at))
     }
 
-    invariant every at, departure in departures {
-      if at >= start { departure.at - arrival.at >= shortest }
+    a = old_rows.matcher.rows[old_rows.first(index.groups[group])].minutes
+    b = new_rows.matcher.rows[new_rows.first(index.groups[group])].minutes
+    if a != b {
+      index.add_between(group, arrival.at, min(a, b), max(a, b), edit found)
     }
-
-    // Nothing has been missed before `start`, or for the rows so far.
-    invariant every at, departure in departures {
-      if departure.at - arrival.at >= shortest and not found.has(at) {
-        at >= start and every earlier in rows[..done] { not forbids(earlier, arrival, departure) }
-      }
-    }
-
-    end = first_allowed(departures, arrival, row.minutes)
-    if start < end { index.add_covered(row.departure, start, end, edit found) }
-
-    // Where many rows overlap, this saves finding the same departures for each of them.
-    while found.has(start) { start += 1 }
   }
 
   found.keys().sorted()
@@ -114,15 +117,26 @@ spec fn changes(times: MinimumTimes, arrival: Flight, departure: Flight) -> Bool
   }
 }
 
-proof fn a_change_is_in_doubt(
+proof fn a_change_is_between(
   times: MinimumTimes,
-  relevant: MinimumTimes,
+  old_rows: Matches,
+  new_rows: Matches,
   arrival: Flight,
   departure: Flight,
 ) {
-  require relevant == times.for_arrival(arrival.local.date.day_number(), arrival.leg)
+  require old_rows.matcher.rows == times.rows and new_rows.matcher.rows == times.best_first()
+  require old_rows.day == new_rows.day == arrival.local.date.day_number()
+  require old_rows.arrival == new_rows.arrival == arrival.leg
 
-  claim if changes(times, arrival, departure) { is_in_doubt(relevant.rows, arrival, departure) }
+  claim changes(times, arrival, departure)
+    == is_between(old_rows, new_rows, departure.leg, departure.at - arrival.at)
+
+  (ranked, journey) = (new_rows.matcher.rows, connection(arrival, departure))
+  prove ranked.has(times.rows[times.find(journey)])
+  if ranked.find_where(row => row.covers(journey)) is some(at) {
+    prove new_rows.is_first(at, departure.leg)
+    minimum_times.the_first_of_the_best_applies(times, ranked, at, journey)
+  }
 }
 
 spec fn is_real(times: MinimumTimes, timetable: Timetable, change: Change) -> Bool {
@@ -182,19 +196,23 @@ pub fn each_change(times: MinimumTimes, timetable: Timetable, handle: fn(Change)
   }
 
   old_table = OldTable.load(times.rows)
-  var index = DepartureIndex(timetable.departures)
+  index = DepartureIndex(times.rows, timetable.departures)
+  ranked = times.best_first()
+  (old_matcher, new_matcher) = (Matcher(times.rows, index.sides), Matcher(ranked, index.sides))
   for arrival_at, arrival in timetable.arrivals {
     invariant all_came_before(arrival_at, 0)
     invariant every done in 0..arrival_at {
       none_missed(times, timetable, done, timetable.departures.size)
     }
 
-    relevant = times.for_arrival(arrival.local.date.day_number(), arrival.leg)
-    positions = in_doubt(relevant.rows, arrival, timetable.departures, edit index)
+    day = arrival.local.date.day_number()
+    (old_rows, new_rows) =
+      (old_matcher.after(day, arrival.leg), new_matcher.after(day, arrival.leg))
+    positions = changed(index, timetable.departures, arrival, old_rows, new_rows)
     prove every at, departure in timetable.departures {
       if changes(times, arrival, departure) { positions.has(at) }
     } by {
-      a_change_is_in_doubt(times, relevant, arrival, departure)
+      a_change_is_between(times, old_rows, new_rows, arrival, departure)
     }
 
     for step, departure_at in positions {
@@ -212,7 +230,9 @@ pub fn each_change(times: MinimumTimes, timetable: Timetable, handle: fn(Change)
       departure = timetable.departures[departure_at]
       journey = journey_of(arrival, departure)
       old_row = times.rows[old_table.find(journey)]
-      new_row = relevant.rows[relevant.find(journey)]
+      new_at = new_rows.first(index.groups[index.group_of[departure_at]])
+      proof minimum_times.the_first_of_the_best_applies(times, ranked, new_at, journey)
+      new_row = ranked[new_at]
       gap = departure.at - arrival.at
       if effect_of(gap, old_row.minutes, new_row.minutes) is some(effect) {
         pass_on(Change { effect, arrival_at, departure_at, gap, old_row, new_row }, handle)

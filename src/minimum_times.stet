@@ -1,6 +1,6 @@
 // The new lookup, in which a row's place in the table doesn't matter.
-import time { DayNumber }
 import ./journey { Journey, Leg }
+import ./old_lookup { is_first_match }
 import ./precedence { Precedence, equally_specific, refines }
 import ./row { Row, is_renamed }
 
@@ -41,15 +41,14 @@ pub fn MinimumTimes.find(self, journey: Journey) -> Size {
   best
 }
 
-// Keeps just the rows that can apply after this arrival, so that its connections are quick to look
-// up.
-pub fn MinimumTimes.for_arrival(self, day: DayNumber, arrival: Leg) -> MinimumTimes {
-  claim result.order == @order and every row in result.rows { @rows.has(row) }
-  claim every row in @rows {
-    if row.covers_arrival(day, arrival) { result.rows.has(row) }
+// Returns the rows in an order in which the first to cover a journey is the one that applies.
+pub fn MinimumTimes.best_first(self) -> List<Row> {
+  claim every row: Row { result.has(row) == @rows.has(row) }
+  claim every later in 0..result.size {
+    every at in 0..later { not @beats(result[later], result[at]) }
   }
 
-  MinimumTimes { rows: @rows.filter(row => row.covers_arrival(day, arrival)), order: @order }
+  @rows.sorted_by(row => (-@order.rank(row), -row.minutes, row.name[..]))
 }
 
 // Whether the rows are equally specific and give different times.
@@ -89,9 +88,14 @@ pub proof fn renaming_changes_no_minutes(a: MinimumTimes, b: MinimumTimes, journ
   claim a.rows[a.find(journey)].minutes == b.rows[b.find(journey)].minutes
 }
 
-pub proof fn for_arrival_changes_nothing(times: MinimumTimes, few: MinimumTimes, journey: Journey) {
-  require few == times.for_arrival(journey.day, journey.arrival)
+pub proof fn the_first_of_the_best_applies(
+  times: MinimumTimes,
+  ranked: [Row],
+  at: Int,
+  journey: Journey,
+) {
+  require ranked == times.best_first() and is_first_match(ranked, at, journey)
 
-  claim few.rows[few.find(journey)].minutes == times.rows[times.find(journey)].minutes
-  claim few.rows[few.find(journey)].name == times.rows[times.find(journey)].name
+  claim ranked[at].minutes == times.rows[times.find(journey)].minutes
+  claim ranked[at].name == times.rows[times.find(journey)].name
 }

@@ -1,0 +1,117 @@
+// Finds the first row that covers a connection, for a whole group of departures at once.
+import time { DayNumber }
+import ./departure_index { Alike, are_covering }
+import ./journey { Journey, Leg }
+import ./old_lookup { is_first_match }
+import ./row { Minutes, Row, Side }
+
+// `side_of` has the position in `sides` of what each row asks of a departure.
+pub type Matcher {
+  pub readonly rows: [Row],
+  pub readonly sides: [Side],
+  side_of: List<Size>,
+  standard_at: Size,
+}
+  claim @standard_at < @rows.size and @rows[@standard_at].is_standard()
+  claim @side_of.size == @rows.size
+    and every at, side in @side_of { side < @sides.size and @sides[side] == @rows[at].departure }
+
+// What's left of the table after one arrival. For each side, `by_side` has the first row that asks
+// it of a departure and covers the arrival, or the standard row if that comes sooner.
+pub type Matches {
+  pub readonly matcher: read Matcher,
+  pub readonly day: DayNumber,
+  pub readonly arrival: Leg,
+  by_side: List<Size>,
+}
+  claim @matcher.are_first_from(0, @by_side, @day, @arrival)
+
+// `by_side` is right for the rows from `start` on.
+spec fn Matcher.are_first_from(
+  self,
+  start: Int,
+  by_side: [Size],
+  day: DayNumber,
+  arrival: Leg,
+) -> Bool {
+  by_side.size == @sides.size
+    and (every side, at in by_side {
+      at == @standard_at
+        or (at < @standard_at and @side_of[at] == side and @rows[at].covers_arrival(day, arrival))
+    })
+    and every at in max(start, 0)..@standard_at {
+      if @rows[at].covers_arrival(day, arrival) { by_side[@side_of[at]] <= at }
+    }
+}
+
+// One of the rows has to be a standard row, and `sides` needs what each row asks of a departure.
+pub fn Matcher.new(rows: [Row], sides: [Side]) -> Matcher {
+  claim result.rows == rows and result.sides == sides
+
+  var positions = Map<Side, Size>(), side_of = List<Size>()
+  for at, side in sides {
+    invariant every known, position in positions { sides.get(position) == known }
+
+    positions[side] = at
+  }
+
+  for done, row in rows {
+    invariant side_of.size == done
+      and every at, side in side_of { sides.get(side) == rows[at].departure }
+
+    side_of.push(positions[row.departure])
+  }
+
+  standard_at = rows.find_where(row => row.is_standard()) else panic("there's a standard row")
+  Matcher { rows, sides, side_of, standard_at }
+}
+
+pub fn Matcher.after(self, day: DayNumber, arrival: Leg) -> Matches {
+  claim result.matcher == self and result.day == day and result.arrival == arrival
+
+  var by_side = List.filled(@sides.size, @standard_at)
+  for at in reverse 0..@standard_at {
+    invariant @are_first_from(at, by_side, day, arrival)
+
+    if @rows[at].covers_arrival(day, arrival) { by_side[@side_of[at]] = at }
+  }
+
+  Matches { matcher: self, day, arrival, by_side }
+}
+
+pub spec fn Matches.is_first(self, at: Int, departure: Leg) -> Bool {
+  is_first_match(@matcher.rows, at, Journey { day: @day, arrival: @arrival, departure })
+}
+
+// Returns the position of the first row that covers the connections to this group.
+pub fn Matches.first(self, group: Alike) -> Size {
+  claim every departure: Leg {
+    if are_covering(group.sides, @matcher.sides, departure) { @is_first(result, departure) }
+  }
+
+  var first = @matcher.standard_at
+  for done, side in group.sides {
+    invariant first <= @matcher.standard_at
+    invariant every earlier in group.sides[..done] {
+      earlier < @by_side.size and first <= @by_side[earlier]
+    }
+
+    invariant first == @matcher.standard_at
+      or any earlier in group.sides[..done] { first == @by_side[earlier] }
+
+    first = min(first, @by_side[side])
+  }
+
+  first
+}
+
+// Returns a time that no departure's first row exceeds.
+pub fn Matches.longest(self) -> Minutes {
+  claim every departure: Leg, at: Int {
+    if @is_first(at, departure) { @matcher.rows[at].minutes <= result }
+  }
+
+  var longest = @matcher.rows[@matcher.standard_at].minutes
+  for at in @by_side { longest = max(longest, @matcher.rows[at].minutes) }
+  longest
+}
