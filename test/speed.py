@@ -2,6 +2,7 @@
 """Checks the promises of speed that compare one run of the built program with another."""
 import datetime
 import os
+import re
 import subprocess
 import time
 
@@ -26,16 +27,22 @@ def write_timetable(path, days):
 
 
 def run(command, table, flights, timeout=None):
-    return subprocess.check_output([os.environ["PROGRAM"], command, table, "order.txt", flights], timeout=timeout)
+    """Returns the report and the seconds. Reading it through a pipe would add to a long one's time."""
+    with open("report.txt", "w+b") as file:
+        start = time.monotonic()
+        subprocess.run([os.environ["PROGRAM"], command, table, "order.txt", flights], stdout=file, check=True,
+                       timeout=timeout)
+        seconds = time.monotonic() - start
+        file.seek(0)
+        return file.read(), seconds
 
 
 def race(baseline, rival, factor):
     """Returns both reports, after checking that `rival` takes at most `factor` times as long."""
     for _ in range(3):  # Other work on the machine may slow one try.
-        start = time.monotonic()
-        report = run(*baseline)
+        report, seconds = run(*baseline)
         try:
-            return report, run(*rival, timeout=factor * (time.monotonic() - start))
+            return report, run(*rival, timeout=factor * seconds)[0]
         except subprocess.TimeoutExpired:
             continue
     raise AssertionError(f"{rival} took more than {factor} times as long as {baseline}")
@@ -66,3 +73,18 @@ expect_no_cost([*PAIRS, "dated,,,,,,,2027-01-01,,LONG", "standard,,,,,,,,,90", S
 # Here it takes a row for each departure to keep the long time from every connection.
 ONWARD = [f"onward,,,,,BA,{n},,,{60 + n % 30}" for n in range(1, 651)]
 expect_no_cost([*ONWARD, "to-ba,,,,,BA,,,,LONG", "standard,,,,,,,,,90", "quick,5,BA,1-99,5,BA,1-650,,,45"], 9999)
+
+
+def expect_quick_season(*rows):
+    """`season` gives the counts that `compare` does on the schedule written out, in no longer."""
+    write("table.csv", HEADER, *rows)
+    reports = race(("compare", "table.csv", "written.csv"), ("season", "table.csv", "schedule.csv"), 1)
+    listed, gathered = (re.findall(rb"^Now .*", report, re.MULTILINE) for report in reports)
+    assert listed == gathered
+
+
+write_timetable("written.csv", DAYS)
+USUAL = [*(f"feeder,,BA,{n},,BA,,,,45" for n in range(1, 164)), *PAIRS, "standard,,,,,,,,,90"]
+
+# There are works on every other day.
+expect_quick_season(*(f"works,{t},,,,,,{day},{day},120" for day in DAYS[::2] for t in "2345"), *USUAL)
