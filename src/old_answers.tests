@@ -37,6 +37,19 @@ Counter is OldLookup {
   }
 }
 
+// So a season's calls don't grow with its days or its flights, or with how often the rows change.
+test "the C code is asked just once for each answer" (drawn: SmallTable) {
+  rows = drawn.times().rows
+  journeys = all_journeys().filter(each => each.arrival.number < 3 and each.departure.number < 3)
+  old_table = OldTable.load(rows)
+  var counter = Counter {}, answers = Set<Size>()
+  with OldLookup = edit counter, OldLookup = OldAnswers(rows) {
+    for journey in journeys { answers.add(old_table.find(journey)) }
+  }
+
+  expect counter.calls == answers.size
+}
+
 test "the C code is only asked again when a row that matters begins or ends" {
   rows: List<Row> = [
     Row {

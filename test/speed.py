@@ -88,3 +88,9 @@ USUAL = [*(f"feeder,,BA,{n},,BA,,,,45" for n in range(1, 164)), *PAIRS, "standar
 
 # There are works on every other day.
 expect_quick_season(*(f"works,{t},,,,,,{day},{day},120" for day in DAYS[::2] for t in "2345"), *USUAL)
+
+# Each day has works of its own name, so nothing recurs and every connection has a line to itself.
+expect_quick_season(*(f"works-{day},{t},,,,,,{day},{day},120" for day in DAYS for t in "23"), *USUAL)
+
+# Nothing changes, so there's only the reading to save on.
+expect_quick_season(*PAIRS, "standard,,,,,,,,,90")
