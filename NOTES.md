@@ -47,4 +47,4 @@
 - Two lines that give one departure at the same instant, on different local dates, are accepted. That takes offsets 24 hours apart, such as -10:00 and +14:00. `compare` lists such a connection twice, so `season` counts it twice, and shows the repeated dates in periods of their own.
 - `season` prints the sections on codes and ties just as `compare` does, so it calls the schedule "the timetable" there.
 - `season` puts the largest group first, and equal ones go by the old row's name and then the new row's, in the order of ties' names. If those are the same too, the shorter old time comes first, and then the shorter new time. A group's lines are sorted by what they show, from left to right: codes in ASCII order, and numbers, times and dates by value.
-- For 210 days of 1,300 flights and 600 rows, `season` takes no longer than `compare` does on the schedule written out.
+- For 210 days of 1,300 flights and 600 rows, `season` takes no longer than `compare` does on the schedule written out, however often the rows change. That's only promised for flights that recur.

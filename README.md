@@ -118,7 +118,7 @@ These hold for every table, order, journey and timetable. They have three limits
 
 **`season`** uses `compare`'s searches on the schedule written out. Its own steps are proved one by one, but **it's only tested that they add up to the connections that `compare` lists.**
 - The dates for a schedule's line are just those in its period that fall on its days, once each. Making a flight for each date is part of reading the file.
-- An old answer that's reused on another date, to save time, is right for that date too.
+- An old answer that's reused for another connection, to save time, is the first matching row for that one too.
 - Each connection is put in the group for its section, names and times. There it's filed by its arrival's date, under its own flights, clock times and gap, and nowhere else.
 - A recurring connection's periods have each of its dates exactly as often as it was found, and no other date.
 - Unless a date was found twice, each period starts on one of the dates, ends at the latest that leaves no hole, and has just the weekdays that its dates fall on.
@@ -131,7 +131,7 @@ These hold for every table, order, journey and timetable. They have three limits
 - That a report prints all that was found, with the right words and counts and in the right order, and the exit codes.
 - Which of the possible journeys is chosen as an example, that shuffling the table doesn't change a tie's, and which row is named if equally specific ones give the same time.
 - That a row's time only costs lookups of the connections that get it. A long time that covers none doesn't double the time for a month, and one that other rows keep from every connection doesn't treble it.
-- That `season` takes no longer than `compare` on 210 days of 1,300 daily flights.
+- That `season` asks the C code just once for each row, and takes no longer than `compare` on 210 days of 1,300 daily flights, even if the rows change every day.
 - That each command as a whole finishes, and doesn't crash.
 
 The tests compare each command's whole output with a plain model's, on generated files with values from the ends of every range, and with names that are shared and that aren't. test/large.py checks the built program against a separate Python version on 2,000 rows, and tries a month of flights, `lookup` on a table of 70,000 rows, and a season of 731 days. Other tests write out what `season` prints, and check it against `compare`.

@@ -1,5 +1,6 @@
 import random
-import ./row { Side }
+import ./journey { Leg }
+import ./row { Side, Span }
 import ./small_world { SmallTable, all_journeys, model_covers }
 
 test "each answer is the first matching row, whatever was asked before" (
@@ -50,7 +51,7 @@ test "the C code is asked just once for each answer" (drawn: SmallTable) {
   expect counter.calls == answers.size
 }
 
-test "the C code is only asked again when a row that matters begins or ends" {
+test "the C code isn't asked again when the same row takes over again" {
   rows: List<Row> = [
     Row {
       name: "other-airline",
@@ -72,5 +73,5 @@ test "the C code is only asked again when a row that matters begins or ends" {
     }
   }
 
-  expect counter.calls == 3
+  expect counter.calls == 2
 }

@@ -7,7 +7,7 @@ import ./minimum_times { MinimumTimes }
 import ./old_lookup { OldTable }
 import ./period
 import ./row { Minutes, Row, Side, Span }
-import ./season { Group, Heading }
+import ./season { Group, Heading, Recurring }
 import ./ties
 import ./timetable { Instant, Timetable, clock }
 import ./unmatched { Kind }
@@ -120,19 +120,26 @@ pub fn comparison(times: MinimumTimes, timetable: Timetable) -> Text {
 
 fn leg_order(leg: Leg) -> (Str, Int, Str) { (leg.airline, leg.number, leg.terminal) }
 
+fn recurring_order(
+  each: Recurring,
+) -> ((Str, Int, Str), (Str, Int, Str), TimeOfDay, TimeOfDay, Int) {
+  (leg_order(each.arrival), leg_order(each.departure), each.arrives, each.departs, each.gap)
+}
+
 fn describe_group(group: Group) -> Text {
   old_time = named_time(group.heading.old_minutes, group.heading.old_name)
   new_time = named_time(group.heading.new_minutes, group.heading.new_name)
   var text = "  old {old_time}, new {new_time}: {group.count()}\n"
-  connections = group.dates.keys().sorted_by(each => {
-    (leg_order(each.arrival), leg_order(each.departure), each.arrives, each.departs, each.gap)
-  })
 
-  for each in connections {
+  // Sorting positions saves copying the connections, of which there may be millions.
+  var positions = List.filled_by(group.dates.size, at => at)
+  positions.sort_by(at => recurring_order(group.dates.key_at(at)))
+  for at in positions {
+    each = group.dates.key_at(at)
     stay = describe_stay(each.arrives, each.departs, each.gap)
 
     // Dates are all as wide, so these sort by value.
-    for dates in period.from_dates(group.dates[each]).map(found => "{found}").sorted() {
+    for dates in period.from_dates(group.dates.value_at(at)).map(found => "{found}").sorted() {
       text.add("    {each.arrival} {each.departure}, {stay}: {dates}\n")
     }
   }

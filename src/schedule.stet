@@ -1,5 +1,5 @@
 // Reads a season's schedule, in which a line stands for a flight on each date of a period.
-import time { DayNumber }
+import time { DayNumber, TimeOfDay }
 import zone
 import ./input { Cells }
 import ./journey { Code, FlightNumber, Leg, parse_day }
@@ -13,14 +13,14 @@ const columns: [Str] = [
 
 const max_days = 731
 
-// What no two lines may share. It has no terminal and no offset, since a line that changes one of
-// those has to replace the old line.
-data Slot { direction: Direction, airline: Code, number: FlightNumber, local: zone.LocalTime }
+// What no two lines may share on any date. It has no terminal and no offset, since a line that
+// changes one of those has to replace the old line.
+data Slot { direction: Direction, airline: Code, number: FlightNumber, time: TimeOfDay }
 
 // Returns the schedule written out.
 pub fn parse(text: Str) -> Timetable {
   var arrivals = List<Flight>(), departures = List<Flight>()
-  var season: Span? = none, line_of = Map<Slot, Int>()
+  var season: Span? = none, lines_by_slot = Map<Slot, Map<time.Date, Int>>()
   input.read_csv(text, columns, allows_other_columns: true, cells => {
     direction = timetable.read_direction(cells)
     leg = timetable.read_leg(cells)
@@ -32,10 +32,18 @@ pub fn parse(text: Str) -> Timetable {
 
     days = period.written_out()
     if days.is_empty() { fail cells.mistake("the period has none of its days") }
+    first = read_flight(cells, leg, days[0])
+    slot = Slot { direction, airline: leg.airline, number: leg.number, time: first.local.time }
+    edit line_of = lines_by_slot.get_or_insert_by(slot, () => Map())
     for day in days {
-      flight = read_flight(cells, leg, day)
-      slot = Slot { direction, airline: leg.airline, number: leg.number, local: flight.local }
-      if line_of.put(slot, cells.line) is some(earlier) {
+      // Reading the time for every day would be slow, but the last may be beyond the year 9999.
+      flight = if day == days.last() {
+        read_flight(cells, leg, day)
+      } else {
+        later(first, day - days[0])
+      }
+
+      if line_of.put(flight.local.date, cells.line) is some(earlier) {
         what = "{direction.name} {leg.airline}-{leg.number} at {timetable.clock(flight.local.time)}"
         fail cells.mistake(
           "lines {earlier} and {cells.line} both give the {what} on {flight.local.date}"
@@ -78,6 +86,16 @@ fn read_flight(cells: Cells, leg: Leg, day: DayNumber) -> Flight {
     cell => parse_time_on(day, cell),
   )
   Flight { leg, local, at }
+}
+
+// Returns the same flight this many days later.
+fn later(flight: Flight, days: Int) -> Flight {
+  date = flight.local.date.plus_days(days) else panic("it's no later than the line's last date")
+  Flight {
+    leg: flight.leg,
+    local: zone.LocalTime { date, time: flight.local.time },
+    at: flight.at + days * 24 * 60,
+  }
 }
 
 fn parse_time_on(day: DayNumber, text: Str) -> (zone.LocalTime, Instant)? {

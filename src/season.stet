@@ -100,5 +100,7 @@ pub fn gather(times: MinimumTimes, timetable: Timetable) -> List<Group> {
     compare.each_change(times, timetable, change => add(edit groups, change, timetable))
   }
 
-  groups.map((heading, dates) => Group { heading, dates })
+  var gathered = List<Group>()
+  for (heading, dates) in take groups.into_list() { gathered.push(Group { heading, dates }) }
+  gathered
 }
