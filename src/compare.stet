@@ -132,9 +132,7 @@ proof fn a_change_is_between(
     == is_between(old_rows, new_rows, departure.leg, departure.at - arrival.at)
 
   (ranked, journey) = (new_rows.matcher.rows, connection(arrival, departure))
-  prove ranked.has(times.rows[times.find(journey)])
   if ranked.find_where(row => row.covers(journey)) is some(at) {
-    prove new_rows.is_first(at, departure.leg)
     minimum_times.the_first_of_the_best_applies(times, ranked, at, journey)
   }
 }

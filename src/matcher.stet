@@ -24,22 +24,15 @@ pub type Matches {
   pub readonly arrival: Leg,
   by_side: List<Size>,
 }
-  claim @matcher.are_first_from(0, @by_side, @day, @arrival)
+  claim @matcher.are_first(@by_side, @day, @arrival)
 
-// `by_side` is right for the rows from `start` on.
-spec fn Matcher.are_first_from(
-  self,
-  start: Int,
-  by_side: [Size],
-  day: DayNumber,
-  arrival: Leg,
-) -> Bool {
+spec fn Matcher.are_first(self, by_side: [Size], day: DayNumber, arrival: Leg) -> Bool {
   by_side.size == @sides.size
     and (every side, at in by_side {
       at == @standard_at
         or (at < @standard_at and @side_of[at] == side and @rows[at].covers_arrival(day, arrival))
     })
-    and every at in max(start, 0)..@standard_at {
+    and every at in 0..@standard_at {
       if @rows[at].covers_arrival(day, arrival) { by_side[@side_of[at]] <= at }
     }
 }
@@ -55,13 +48,7 @@ pub fn Matcher.new(rows: [Row], sides: [Side]) -> Matcher {
     positions[side] = at
   }
 
-  for done, row in rows {
-    invariant side_of.size == done
-      and every at, side in side_of { sides.get(side) == rows[at].departure }
-
-    side_of.push(positions[row.departure])
-  }
-
+  for row in rows { side_of.push(positions[row.departure]) }
   standard_at = rows.find_where(row => row.is_standard()) else panic("there's a standard row")
   Matcher { rows, sides, side_of, standard_at }
 }
@@ -71,8 +58,6 @@ pub fn Matcher.after(self, day: DayNumber, arrival: Leg) -> Matches {
 
   var by_side = List.filled(@sides.size, @standard_at)
   for at in reverse 0..@standard_at {
-    invariant @are_first_from(at, by_side, day, arrival)
-
     if @rows[at].covers_arrival(day, arrival) { by_side[@side_of[at]] = at }
   }
 
@@ -91,7 +76,6 @@ pub fn Matches.first(self, group: Alike) -> Size {
 
   var first = @matcher.standard_at
   for done, side in group.sides {
-    invariant first <= @matcher.standard_at
     invariant every earlier in group.sides[..done] {
       earlier < @by_side.size and first <= @by_side[earlier]
     }

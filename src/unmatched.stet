@@ -128,7 +128,6 @@ fn warnings(named: Codes, flown: Codes, lists_unnamed: Bool) -> List<Unmatched> 
     }
 
     invariant every each in found { done == codes.size or each.code < codes[done] }
-    invariant every at in 1..found.size { found[at - 1].code < found[at].code }
 
     if warning(code, named, flown, lists_unnamed) is some(each) { found.push(each) }
   }
