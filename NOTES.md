@@ -1,7 +1,7 @@
 # Notes
 
 ## Open questions
-- What should be shown if rows share a name but give different minutes? Such a table is accepted. One `season` group for each pair of names would put some connections under a time that isn't theirs, against rule 10. So there, and only there, a pair of names has a group for each pair of times, and a period ends where the time changes. `lookup` still has one tie line for the name, with the longest of its tied times.
+None.
 
 ## Rules that must always hold
 1. My connection gets the time of the most specific row that covers it, by the declared order. An exception is never buried under a more general row.
@@ -16,8 +16,7 @@
 10. Writing out the periods that `season` prints gives exactly the connections that `compare` lists for the schedule written out, each once, with the same rows and times.
 11. Shuffling the schedule's lines, or splitting one into several that give the same flights, never changes the report.
 12. Giving rows the same name never changes the minutes that either lookup gives a journey.
-13. A table whose names are all different gives the same output as it did before names could be shared.
-14. No quote in a file can silently lose a row.
+13. No quote in a file can silently lose a row.
 
 ## Other rules
 - A narrower range is as specific as a wider one, unless the wider one leaves nothing out. So flights 100-109 and flights 100-199 are equally specific.
@@ -26,11 +25,12 @@
 - Every arrival pairs with every departure at or after it. The timetable has no routes or aircraft, so a flight back to where the passenger came from counts too.
 - The program isn't told the airport's time zone, and refuses times that end in Z or -00:00. One that ends in +00:00 is taken for local time.
 - If equally specific rows give the same time, that isn't reported, and the one whose name sorts first is shown.
+- Rows of one name may give different minutes, and then a period in `season` ends where the time changes.
 - Equally specific rows with the same name and time both apply where they overlap. So each gets its own lines as a concealed exception and in ties, even if their examples are the same journey.
 - A buried exception with the same time as the row that buried it gets no example, since nothing changes.
 - `journeys`, `compare` and `season` report every tie in the table, even one that other rows settle or that no flight meets. Rows that share a name can tie with each other. `lookup` reports just the rows that tie with the one that applies, with one line for each name.
 - A row names its flights or dates if its range leaves anything out, as even 2-9999 does. Just one of the two dates is enough for that.
-- 999 and 9999 are ordinary minutes, so a connection that they make too tight is listed even if it departs days later. A long time costs only in line with the connections that it changes. Where its row covers none, a month's comparison takes at most twice as long as without it. Where other rows keep it from every connection in both lookups, as with a standard row below every pair of terminals, `compare` and `season` take at most three times as long as with 90.
+- 999 and 9999 are ordinary minutes, so a connection that they make too tight is listed even if it departs days later. A long time costs only in line with the connections that it changes. Where its row covers none, a month's comparison takes at most twice as long as without it. Where other rows keep it from every connection in both lookups, as with a standard row below every pair of terminals, `compare` and `season` take at most three times as long as with 90, as long as the flights recur.
 - An example uses the lowest flight numbers of the free range that was found, on its day nearest to 2027-01-01. Its flights needn't be in any timetable. If the table uses the code OTHER, the stand-in is OTHER2, and so on.
 - Terminals and airlines are ASCII letters and digits, in either case. Apart from that they have to be spelled alike in both files, so T5 isn't 5. ANY or ALL in the table is just another code.
 - In `compare`'s warning, a terminal is only in the timetable if the table has it on neither side. Each code is listed once at most, in capitals, with terminals before airlines and each kind in ASCII order, whatever the side. The section is left out if it would be empty.

@@ -90,6 +90,10 @@ An exception that takes several rows can give them all one name, wherever they a
 
 In all three CSV files, a row is one line. A quoted cell that has a line break is refused, even in a column that's ignored, since stray quotes may have swallowed a row.
 
+Two kinds of mistake aren't noticed:
+- Offsets are taken as written, even if they're mistyped, as with `-01:00` for `+01:00`. A time zone's name after one, such as `[Europe/London]`, is ignored.
+- A file that's cut short may still be accepted.
+
 ## What's proved
 These hold for every table, order, journey and timetable. They have three limits:
 - They start once the files have been read, and stop before the answers are sorted, counted and printed.
@@ -134,16 +138,16 @@ These hold for every table, order, journey and timetable. They have three limits
 - That `season` asks the C code just once for each row, and takes no longer than `compare` on 210 days of 1,300 daily flights, even if the rows change every day.
 - That each command as a whole finishes, and doesn't crash.
 
-The tests compare each command's whole output with a plain model's, on generated files with values from the ends of every range, and with names that are shared and that aren't. test/large.py checks the built program against a separate Python version on 2,000 rows, and tries a month of flights, `lookup` on a table of 70,000 rows, and a season of 731 days. Other tests write out what `season` prints, and check it against `compare`.
+The tests compare each command's whole output with a plain model's, on generated files with values from the ends of every range, and with names that are shared and that aren't. test/large.py checks the built program against a separate Python version on 2,000 rows, and tries a month of flights, `lookup` on a table of 70,000 rows, and a season of 731 days. test/speed.py times runs against each other. Other tests write out what `season` prints, and check it against `compare`.
 
 ## What's checked as it runs
 A file is refused unless the table has a standard row, the order has each field once, and every cell is in range. If the C code finds no row, or one beyond the table, the program stops with exit code 101. Its answer isn't checked further.
 
 ## Speed
-These figures were measured by hand, on rows that mostly name both airlines. With 2,000 rows, `journeys` takes under a second. For a month of 1,300 flights a day, `compare` takes about 3 seconds with 600 rows and 6 with 2,000, and a year takes twelve times as long.
+These figures were measured by hand, on rows that mostly name both airlines. With 2,000 rows, `journeys` takes under a second. For a month of 1,300 flights a day, `compare` takes about a second with 600 rows and 3 with 2,000, and a year takes twelve times as long.
 
-**A season** of 210 days, 1,300 flights and 600 rows takes `season` under 3 seconds, where `compare` takes 14 to 20 on it written out. The full 731 days take 8 seconds and 280 MB, or 28 seconds with 2,000 rows. That relies on flights recurring. With new flight numbers every day, the 210 days take 22 seconds and 1.7 GB, which is worse than `compare`.
+**A season** of 210 days, 1,300 flights and 600 rows takes `season` under 3 seconds, where `compare` takes 5 on it written out. With works on every other day, that's 1 second against 5. If few connections change, the two are close. The full 731 days take 8 seconds and 220 MB, or 27 seconds with 2,000 rows. `season` is only meant to be the quicker for flights that recur. With new flight numbers every day, each takes about 5 seconds for the 210 days, and `season` 450 MB.
 
-**A long time,** such as 999 or 9999 for "no connection", costs only in line with the connections that its row covers. If it covers none, the month takes no longer. If it covers one daily departure, 9999 minutes adds 90,000 lines and under a second. If it covers a whole terminal, 999 minutes makes two million lines, which take 5 seconds and 500 MB.
+**A long time,** such as 999 or 9999 for "no connection", costs little unless it changes connections. With every pair of terminals listed and a standard row of 9999, the month takes a tenth of a second and the season a fifth, much as with 90. Larger tables took up to twice as long as with 90, or five times with new flight numbers every day. If a row of 9999 minutes applies to one daily departure, it adds 90,000 lines and under a second. If one of 999 applies to a whole terminal, it makes two million lines, which take 5 seconds and 500 MB.
 
-**Many rows that overlap** make `journeys`, `compare` and `season` much slower. `journeys` takes about 5 seconds for 2,000 rows that each name just one of the two flights, and 14 seconds for 1,000 rows that nearly all tie with each other. `compare` takes 10 to 14 seconds for that month with 300 rows that each name only a wide range of flights.
+**Many rows that overlap** make `journeys`, `compare` and `season` much slower. `journeys` takes about 5 seconds for 2,000 rows that each name just one of the two flights, and 14 seconds for 1,000 rows that nearly all tie with each other. **It can take minutes on 4,000 overlapping rows, and over a minute on 70,000 rows.** `compare` takes 2 seconds for that month with 300 rows that each name only a wide range of flights.
