@@ -148,6 +148,6 @@ These figures were measured by hand, on rows that mostly name both airlines. Wit
 
 **A season** of 210 days, 1,300 flights and 600 rows takes `season` under 3 seconds, where `compare` takes 5 on it written out. With works on every other day, that's 1 second against 5. If few connections change, the two are close. The full 731 days take 8 seconds and 220 MB, or 27 seconds with 2,000 rows. `season` is only meant to be the quicker for flights that recur. With new flight numbers every day, each takes about 5 seconds for the 210 days, and `season` 450 MB.
 
-**A long time,** such as 999 or 9999 for "no connection", costs little unless it changes connections. With every pair of terminals listed and a standard row of 9999, the month takes a tenth of a second and the season a fifth, much as with 90. Larger tables took up to twice as long as with 90, or five times with new flight numbers every day. If a row of 9999 minutes applies to one daily departure, it adds 90,000 lines and under a second. If one of 999 applies to a whole terminal, it makes two million lines, which take 5 seconds and 500 MB.
+**A long time,** such as 999 or 9999 for "no connection", costs little unless it changes connections. With every pair of terminals listed and a standard row of 9999, the month takes a tenth of a second and the season a fifth, much as with 90. Larger tables took up to twice as long as with 90, or six times with new flight numbers every day. If a row of 9999 minutes applies to one daily departure, it adds 90,000 lines and under a second. If one of 999 applies to a whole terminal, it makes two million lines, which take 5 seconds and 500 MB.
 
 **Many rows that overlap** make `journeys`, `compare` and `season` much slower. `journeys` takes about 5 seconds for 2,000 rows that each name just one of the two flights, and 14 seconds for 1,000 rows that nearly all tie with each other. **It can take minutes on 4,000 overlapping rows, and over a minute on 70,000 rows.** `compare` takes 2 seconds for that month with 300 rows that each name only a wide range of flights.
