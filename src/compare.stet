@@ -3,8 +3,8 @@ import ./departure_index { DepartureIndex }
 import ./journey { Journey, Leg }
 import ./matcher { Matcher, Matches }
 import ./minimum_times { MinimumTimes }
-import ./old_lookup { OldTable, gave_first_matches, is_first_match }
-import ./row { Minutes, Row }
+import ./old_lookup { OldTable, gave_first_matches }
+import ./row { Minutes, Row, is_first_match }
 import ./timetable { Flight, InTimeOrder, Timetable }
 
 pub type Effect = now_possible | now_too_tight

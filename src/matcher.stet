@@ -2,8 +2,7 @@
 import time { DayNumber }
 import ./departure_index { Alike, are_covering }
 import ./journey { Journey, Leg }
-import ./old_lookup { is_first_match }
-import ./row { Minutes, Row, Side }
+import ./row { Minutes, Row, Side, is_first_match }
 
 // `side_of` has the position in `sides` of what each row asks of a departure.
 pub type Matcher {

@@ -1,8 +1,7 @@
 // The new lookup, in which a row's place in the table doesn't matter.
 import ./journey { Journey, Leg }
-import ./old_lookup { is_first_match }
 import ./precedence { Precedence, equally_specific, refines }
-import ./row { Row, is_renamed }
+import ./row { Row, is_first_match, is_renamed }
 
 // The rows are in the order of the airport's file, which only the old lookup cares about.
 pub data MinimumTimes { rows: List<Row>, order: Precedence }

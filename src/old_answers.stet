@@ -1,8 +1,8 @@
 // Remembers the old lookup's answers. Calls to the C code take much of a comparison's time, and a
 // season gets the same few rows from it over and over.
 import ./journey { Journey }
-import ./old_lookup { OldLookup, OldTable, gave_first_matches, is_first_match }
-import ./row { Row }
+import ./old_lookup { OldLookup, OldTable, gave_first_matches }
+import ./row { Row, is_first_match }
 
 // `rows` are those that the C code is given, and `given` has the positions that it has returned.
 pub type OldAnswers { rows: List<Row>, given: Set<Size> }

@@ -1,6 +1,6 @@
 // The airport's older lookup, which is in legacy/. old_lookup.c answers the port.
 import ./journey { Journey }
-import ./row { Row, is_renamed }
+import ./row { Row, is_first_match }
 
 // The C code's own copy of the table.
 pub foreign type OldTable
@@ -11,18 +11,6 @@ pub port OldLookup {
   // Returns the position of the first row that matches, or none if no row does. It isn't
   // `readonly`, so that old_answers.stet can remember what it returns.
   OldTable.first_match(self, journey: Journey) -> Size?
-}
-
-pub spec fn is_first_match(rows: [Row], at: Int, journey: Journey) -> Bool {
-  0 <= at < rows.size
-    and rows[at].covers(journey)
-    and every earlier in 0..at { not rows[earlier].covers(journey) }
-}
-
-pub proof fn renaming_keeps_the_first_match(a: [Row], b: [Row], at: Int, journey: Journey) {
-  require is_renamed(a, b) and is_first_match(a, at, journey)
-
-  claim is_first_match(b, at, journey) and b[at].minutes == a[at].minutes
 }
 
 // What proofs assume of the C code, since it's only tested: each row that it has returned so far

@@ -76,7 +76,20 @@ pub fn Row.is_standard(self) -> Bool {
   @arrival == Side {} and @departure == Side {} and @days == all_days
 }
 
+// The row at this position covers the journey, and no earlier one does.
+pub spec fn is_first_match(rows: [Row], at: Int, journey: Journey) -> Bool {
+  0 <= at < rows.size
+    and rows[at].covers(journey)
+    and every earlier in 0..at { not rows[earlier].covers(journey) }
+}
+
 // The tables have the same rows in the same places, but for their names.
 pub spec fn is_renamed(a: [Row], b: [Row]) -> Bool {
   a.size == b.size and every at in 0..a.size { b[at] == Row { ..a[at], name: b[at].name } }
+}
+
+pub proof fn renaming_keeps_the_first_match(a: [Row], b: [Row], at: Int, journey: Journey) {
+  require is_renamed(a, b) and is_first_match(a, at, journey)
+
+  claim is_first_match(b, at, journey) and b[at].minutes == a[at].minutes
 }
