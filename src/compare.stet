@@ -1,7 +1,14 @@
 // Finds the connections in a timetable that one lookup allows and the other doesn't.
+//
+// Looking up every pair of flights would be far too slow, so the search has three parts:
+// 1. departure_index.stet sorts the departures into groups that the table can't tell apart.
+// 2. matcher.stet narrows the table down to the candidates for one arrival, and finds the first of
+//    them to match a group. There's one matcher for the old lookup and one for the new.
+// 3. This file takes each arrival in turn. Where a group's old and new times differ, the
+//    connections that change are those whose gap lies between the two.
 import ./departure_index { DepartureIndex }
-import ./journey { Journey, Leg }
-import ./matcher { Matcher, Matches }
+import ./journey { Journey }
+import ./matcher { Candidates, Matcher }
 import ./minimum_times { MinimumTimes }
 import ./old_lookup { OldTable, gave_first_matches }
 import ./row { Minutes, Row, is_first_match }
@@ -9,7 +16,8 @@ import ./timetable { Flight, InTimeOrder, Timetable }
 
 pub type Effect = now_possible | now_too_tight
 
-// The flights are positions in the timetable, and `gap` is the minutes from one to the other.
+// A connection that one lookup allows and the other doesn't. Its flights are positions in the
+// timetable, and `gap` is the minutes from one to the other.
 pub data Change {
   effect: Effect,
   arrival_at: Size,
@@ -51,12 +59,18 @@ spec fn is_rising(positions: [Size]) -> Bool {
   }
 }
 
-// The gap is enough for just one of the two first rows.
-spec fn is_between(old_rows: Matches, new_rows: Matches, departure: Leg, gap: Int) -> Bool {
-  any old_at, old_row in old_rows.matcher.rows {
-    any new_at, new_row in new_rows.matcher.rows {
-      old_rows.is_first(old_at, departure)
-        and new_rows.is_first(new_at, departure)
+// The gap is between the old time and the new, so it's enough for just one of them.
+spec fn is_between(
+  old_candidates: Candidates,
+  new_candidates: Candidates,
+  arrival: Flight,
+  departure: Flight,
+) -> Bool {
+  gap = departure.at - arrival.at
+  any old_at, old_row in old_candidates.matcher.rows {
+    any new_at, new_row in new_candidates.matcher.rows {
+      old_candidates.is_first(old_at, departure.leg)
+        and new_candidates.is_first(new_at, departure.leg)
         and (gap >= old_row.minutes) != (gap >= new_row.minutes)
     }
   }
@@ -64,52 +78,56 @@ spec fn is_between(old_rows: Matches, new_rows: Matches, departure: Leg, gap: In
 
 // Returns the positions of the departures whose connection changes, in order. It goes a group at a
 // time, so a long time doesn't bring in days of flights that don't get it.
-fn changed(
+fn affected_departures(
   index: DepartureIndex,
   departures: InTimeOrder,
   arrival: Flight,
-  old_rows: Matches,
-  new_rows: Matches,
+  old_candidates: Candidates,
+  new_candidates: Candidates,
 ) -> List<Size> {
   proved require index.flights == departures
-  proved require old_rows.matcher.sides == index.sides and new_rows.matcher.sides == index.sides
+  proved require old_candidates.matcher.sides == index.sides
+    and new_candidates.matcher.sides == index.sides
 
   claim every at: Size {
     result.has(at)
       == (at < departures.size
-        and is_between(old_rows, new_rows, departures[at].leg, departures[at].at - arrival.at))
+        and is_between(old_candidates, new_candidates, arrival, departures[at]))
   }
 
   claim is_rising(result)
 
+  // Neither lookup allows a departure before `start`, and both allow those from `end` on.
   start = first_allowed(departures, arrival, 0)
-  end = first_allowed(departures, arrival, max(old_rows.longest(), new_rows.longest()))
-  groups = index.groups_for(start, end)
+  end = first_allowed(departures, arrival, max(old_candidates.longest(), new_candidates.longest()))
+  group_positions = index.groups_to_search(start, end)
   var found = Set<Size>()
-  for done, group in groups {
+  for done, group_at in group_positions {
     invariant every at: Size {
       found.has(at)
         == (at < departures.size
-          and groups[..done].has(index.group_of[at])
-          and is_between(old_rows, new_rows, departures[at].leg, departures[at].at - arrival.at))
+          and group_positions[..done].has(index.group_of[at])
+          and is_between(old_candidates, new_candidates, arrival, departures[at]))
     }
 
-    a = old_rows.matcher.rows[old_rows.first(index.groups[group])].minutes
-    b = new_rows.matcher.rows[new_rows.first(index.groups[group])].minutes
-    if a != b {
-      index.add_between(group, arrival.at, min(a, b), max(a, b), edit found)
+    old_minutes = old_candidates.minutes_to(index.groups[group_at])
+    new_minutes = new_candidates.minutes_to(index.groups[group_at])
+    if old_minutes != new_minutes {
+      (shorter, longer) = (min(old_minutes, new_minutes), max(old_minutes, new_minutes))
+      index.add_between(group_at, arrival.at, shorter, longer, edit found)
     }
   }
 
   found.keys().sorted()
 }
 
+// The claims' own copy of `journey_of`, so that a slip in that one can't change them too.
 spec fn connection(arrival: Flight, departure: Flight) -> Journey {
   Journey { day: arrival.local.date.day_number(), arrival: arrival.leg, departure: departure.leg }
 }
 
 // One lookup allows the connection and the other doesn't, going by the whole table.
-spec fn changes(times: MinimumTimes, arrival: Flight, departure: Flight) -> Bool {
+spec fn only_one_allows(times: MinimumTimes, arrival: Flight, departure: Flight) -> Bool {
   (journey, gap) = (connection(arrival, departure), departure.at - arrival.at)
   any old_at in 0..times.rows.size {
     is_first_match(times.rows, old_at, journey)
@@ -117,21 +135,22 @@ spec fn changes(times: MinimumTimes, arrival: Flight, departure: Flight) -> Bool
   }
 }
 
-proof fn a_change_is_between(
+proof fn one_allows_just_the_gaps_between(
   times: MinimumTimes,
-  old_rows: Matches,
-  new_rows: Matches,
+  old_candidates: Candidates,
+  new_candidates: Candidates,
   arrival: Flight,
   departure: Flight,
 ) {
-  require old_rows.matcher.rows == times.rows and new_rows.matcher.rows == times.best_first()
-  require old_rows.day == new_rows.day == arrival.local.date.day_number()
-  require old_rows.arrival == new_rows.arrival == arrival.leg
+  require old_candidates.matcher.rows == times.rows
+    and new_candidates.matcher.rows == times.best_first()
+  require old_candidates.day == new_candidates.day == arrival.local.date.day_number()
+  require old_candidates.arrival == new_candidates.arrival == arrival.leg
 
-  claim changes(times, arrival, departure)
-    == is_between(old_rows, new_rows, departure.leg, departure.at - arrival.at)
+  claim only_one_allows(times, arrival, departure)
+    == is_between(old_candidates, new_candidates, arrival, departure)
 
-  (ranked, journey) = (new_rows.matcher.rows, connection(arrival, departure))
+  (ranked, journey) = (new_candidates.matcher.rows, connection(arrival, departure))
   if ranked.find_where(row => row.covers(journey)) is some(at) {
     minimum_times.the_first_of_the_best_applies(times, ranked, at, journey)
   }
@@ -159,7 +178,9 @@ spec fn is_real(times: MinimumTimes, timetable: Timetable, change: Change) -> Bo
 spec fn none_missed(times: MinimumTimes, timetable: Timetable, arrival_at: Int, end: Int) -> Bool {
   arrival = timetable.arrivals.get(arrival_at)
   every departure_at, departure in timetable.departures {
-    if departure_at < end and arrival is some(flight) and changes(times, flight, departure) {
+    if departure_at < end
+        and arrival is some(flight)
+        and only_one_allows(times, flight, departure) {
       not gave_first_matches(times.rows) or any pass_on(change, _) returned _ {
         change.arrival_at == arrival_at and change.departure_at == departure_at
       }
@@ -204,13 +225,14 @@ pub fn each_change(times: MinimumTimes, timetable: Timetable, handle: fn(Change)
     }
 
     day = arrival.local.date.day_number()
-    (old_rows, new_rows) =
-      (old_matcher.after(day, arrival.leg), new_matcher.after(day, arrival.leg))
-    positions = changed(index, timetable.departures, arrival, old_rows, new_rows)
+    old_candidates = old_matcher.after(day, arrival.leg)
+    new_candidates = new_matcher.after(day, arrival.leg)
+    positions =
+      affected_departures(index, timetable.departures, arrival, old_candidates, new_candidates)
     prove every at, departure in timetable.departures {
-      if changes(times, arrival, departure) { positions.has(at) }
+      if only_one_allows(times, arrival, departure) { positions.has(at) }
     } by {
-      a_change_is_between(times, old_rows, new_rows, arrival, departure)
+      one_allows_just_the_gaps_between(times, old_candidates, new_candidates, arrival, departure)
     }
 
     for step, departure_at in positions {
@@ -228,7 +250,7 @@ pub fn each_change(times: MinimumTimes, timetable: Timetable, handle: fn(Change)
       departure = timetable.departures[departure_at]
       journey = journey_of(arrival, departure)
       old_row = times.rows[old_table.find(journey)]
-      new_at = new_rows.first(index.groups[index.group_of[departure_at]])
+      new_at = new_candidates.first_match(index.groups[index.group_of[departure_at]])
       proof minimum_times.the_first_of_the_best_applies(times, ranked, new_at, journey)
       new_row = ranked[new_at]
       gap = departure.at - arrival.at
