@@ -6,6 +6,9 @@
 //    them to match a group. There's one matcher for the old lookup and one for the new.
 // 3. This file takes each arrival in turn. Where a group's old and new times differ, the
 //    connections that change are those whose gap lies between the two.
+//
+// The old row of each change that's found is then confirmed by the C code, in confirmer.stet.
+import ./confirmer { Asking, Confirmer }
 import ./departure_index { DepartureIndex }
 import ./journey { Journey }
 import ./matcher { Candidates, Matcher }
@@ -199,7 +202,7 @@ spec fn all_came_before(arrival_at: Int, departure_at: Int) -> Bool {
 fn pass_on(change: Change, handle: fn(Change)) { handle(change) }
 
 // Passes each change to `handle`, in the timetable's order of arrivals and then of departures.
-pub fn each_change(times: MinimumTimes, timetable: Timetable, handle: fn(Change)) {
+pub fn each_change(times: MinimumTimes, timetable: Timetable, asking: Asking, handle: fn(Change)) {
   // With any other rows, `gave_first_matches` could be false, and the claims below would be empty.
   claim before OldTable.load(rows) { rows == times.rows }
 
@@ -214,7 +217,7 @@ pub fn each_change(times: MinimumTimes, timetable: Timetable, handle: fn(Change)
     none_missed(times, timetable, at, timetable.departures.size)
   }
 
-  old_table = OldTable.load(times.rows)
+  var confirmer = Confirmer(times.rows, asking)
   index = DepartureIndex(times.rows, timetable.departures)
   ranked = times.best_first()
   (old_matcher, new_matcher) = (Matcher(times.rows, index.sides), Matcher(ranked, index.sides))
@@ -249,8 +252,9 @@ pub fn each_change(times: MinimumTimes, timetable: Timetable, handle: fn(Change)
 
       departure = timetable.departures[departure_at]
       journey = journey_of(arrival, departure)
-      old_row = times.rows[old_table.find(journey)]
-      new_at = new_candidates.first_match(index.groups[index.group_of[departure_at]])
+      group = index.groups[index.group_of[departure_at]]
+      old_row = times.rows[confirmer.confirm(old_candidates.first_match(group), journey)]
+      new_at = new_candidates.first_match(group)
       proof minimum_times.the_first_of_the_best_applies(times, ranked, new_at, journey)
       new_row = ranked[new_at]
       gap = departure.at - arrival.at

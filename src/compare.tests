@@ -45,7 +45,7 @@ test "it lists the same changes as trying every pair of flights" (drawn: SmallTa
   }
 
   var found = List<(Effect, Leg, Leg, Int, Text, Text)>()
-  each_change(times, flights, change => {
+  each_change(times, flights, each(Asking.all), change => {
     found.push(
       (
         change.effect,
@@ -74,6 +74,6 @@ test "a row's time costs no lookups but those of connections that get it" (seed:
     })
   }
 
-  each_change(world.times, flights, _ => {})
+  each_change(world.times, flights, :for_each_connection, _ => {})
   expect OldLookup.first_match.calls.size <= too_tight_for_a_lookup
 }

@@ -8,9 +8,8 @@ pub foreign type OldTable
 pub port OldLookup {
   OldTable.load(rows: [Row]) -> OldTable
 
-  // Returns the position of the first row that matches, or none if no row does. It isn't
-  // `readonly`, so that old_answers.stet can remember what it returns.
-  OldTable.first_match(self, journey: Journey) -> Size?
+  // Returns the position of the first row that matches, or none if no row does.
+  OldTable.first_match(self, journey: Journey) readonly -> Size?
 }
 
 // What proofs assume of the C code, since it's only tested: each row that it has returned so far

@@ -107,7 +107,7 @@ fn code_section(times: MinimumTimes, timetable: Timetable) -> Text {
 
 pub fn comparison(times: MinimumTimes, timetable: Timetable) -> Text {
   var possible = List<Listed>(), too_tight = List<Listed>()
-  compare.each_change(times, timetable, change => match change.effect {
+  compare.each_change(times, timetable, :for_each_connection, change => match change.effect {
     :now_possible => possible.push(describe(change, timetable))
     :now_too_tight => too_tight.push(describe(change, timetable))
   })

@@ -1,8 +1,10 @@
 import random
 import ./journey { Leg }
 import ./model_report { model_lookup, model_ties }
+import ./old_lookup { OldLookup }
 import ./precedence { Field, Precedence }
 import ./row { Side, Span }
+import ./schedule
 import ./small_world { SmallTable, all_journeys, with_shared_names }
 
 test "shuffling the table doesn't change how its ties are reported" (drawn: SmallTable, seed: u16) {
@@ -123,4 +125,23 @@ test "lookup prints what the model does" (drawn: SmallTable, is_crowded: Bool, p
   for at in Int(pick) % 211..journeys.size by 211 {
     expect lookup(times, journeys[at]) == model_lookup(times, journeys[at])
   }
+}
+
+test "compare asks the C code about each connection, and season once for each old row" {
+  rows: List<Row> = [
+    onto("AA", "to-aa", 70),
+    Row { name: "standard", minutes: 60 },
+    Row { name: "from-ba", arrival: Side { airline: "BA" }, minutes: 45 },
+  ]
+  times = MinimumTimes { rows, order: Precedence { fields: Field.all } }
+  flights = schedule.parse("""
+    direction,airline,flight,terminal,first_date,last_date,days,time
+    arrival,BA,1,5,2027-08-02,2027-08-08,1234567,08:00+01:00
+    departure,AA,2,5,2027-08-02,2027-08-08,1234567,08:45+01:00
+    departure,BA,3,5,2027-08-02,2027-08-08,1234567,08:45+01:00
+    """)
+  is_season = each(false, true)
+  text = if is_season { season_comparison(times, flights) } else { comparison(times, flights) }
+  expect text.starts_with("Now possible: 14\n")
+  expect OldLookup.first_match.calls.size == if is_season { 2 } else { 14 }
 }

@@ -3,8 +3,6 @@ import time { DayNumber, TimeOfDay }
 import ./compare { Change, Effect }
 import ./journey { Leg }
 import ./minimum_times { MinimumTimes }
-import ./old_answers { OldAnswers }
-import ./old_lookup { OldLookup }
 import ./row { Minutes }
 import ./timetable { Timetable }
 
@@ -96,9 +94,9 @@ fn add(edit groups: Groups, change: Change, timetable: Timetable) {
 
 pub fn gather(times: MinimumTimes, timetable: Timetable) -> List<Group> {
   var groups: Groups = Map()
-  with OldLookup = OldAnswers(times.rows) {
-    compare.each_change(times, timetable, change => add(edit groups, change, timetable))
-  }
+  compare.each_change(times, timetable, :once_for_each_row, change => {
+    add(edit groups, change, timetable)
+  })
 
   var gathered = List<Group>()
   for (heading, dates) in take groups.into_list() { gathered.push(Group { heading, dates }) }

@@ -1,3 +1,4 @@
+import ./old_lookup { OldLookup }
 import ./precedence { Field, Precedence }
 import ./row { Row, Side, Span }
 import ./schedule
