@@ -27,6 +27,15 @@ fn with_example(scene: fn()) {
   )
 }
 
+fn with_world(world: WideWorld, scene: fn()) {
+  scenarios.run(main, autostart: false, () => {
+    write_file("table", world.table_file())
+    write_file("order", world.order_file())
+    write_file("timetable", world.timetable_file())
+    scene()
+  })
+}
+
 fn write_table(rows: Str) { write_file("table", "{example_table.lines()[0]}\n{rows}") }
 
 fn printed(text: Str) -> CommandResult { CommandResult { stdout: "{text}\n" } }
@@ -793,25 +802,19 @@ fn expect_what_the_model_prints(world: WideWorld) {
 test "each command prints what the model does, up to the ends of every range" (seed: u16)
     with scenarios {
   world = WideWorld(seed)
-  scenarios.run(main, autostart: false, () => {
-    for (name, text) in world.files() { write_file(name, text) }
-    expect_what_the_model_prints(world)
-  })
+  with_world(world, () => expect_what_the_model_prints(world))
 }
 
 test "each command prints what the model does when rows share names" (seed: u16, change: u16)
     with scenarios {
   var world = WideWorld(seed)
   world.times = with_shared_names(world.times, change)
-  scenarios.run(main, autostart: false, () => {
-    for (name, text) in world.files() { write_file(name, text) }
-    expect_what_the_model_prints(world)
-  })
+  with_world(world, () => expect_what_the_model_prints(world))
 }
 
 // The connections that `compare` lists, each with its old and new minutes but not their names.
 fn compared_without_names(world: WideWorld) -> List<Text> {
-  for (name, text) in world.files() { write_file(name, text) }
+  write_file("table", world.table_file())
   result = run_command("compare table order timetable")
   expect result.exit_code == 0
   var listed = "{result.stdout.cut_text("Equally specific").0}"
@@ -823,7 +826,7 @@ test "giving rows the same name changes no connection's minutes" (seed: u16, cha
     with scenarios {
   world = WideWorld(seed)
   renamed = WideWorld { ..world, times: with_shared_names(world.times, change) }
-  scenarios.run(main, autostart: false, () => {
+  with_world(world, () => {
     expect compared_without_names(renamed) == compared_without_names(world)
   })
 }
@@ -833,11 +836,8 @@ test "a range that leaves nothing out, in place of an empty cell, changes no out
   change: u16,
 ) with scenarios {
   world = WideWorld(seed)
-  scenarios.run(main, autostart: false, () => {
-    for (name, text) in world.files() {
-      write_file(name, if name == "table" { with_full_ranges(text, change) } else { text })
-    }
-
+  with_world(world, () => {
+    write_file("table", with_full_ranges(world.table_file(), change))
     expect_what_the_model_prints(world)
   })
 }
@@ -845,16 +845,14 @@ test "a range that leaves nothing out, in place of an empty cell, changes no out
 test "compare prints what the model does, whichever codes each file has" (seed: u16, change: u16)
     with scenarios {
   world = WideWorld(seed).mismatched(change)
-  scenarios.run(main, autostart: false, () => {
-    for (name, text) in world.files() { write_file(name, text) }
+  with_world(world, () => {
     expect run_command("compare table order timetable")
       == CommandResult { stdout: model_comparison(world) }
   })
 }
 
 fn with_season(season: WideSeason, scene: fn()) {
-  scenarios.run(main, autostart: false, () => {
-    for (name, text) in season.written_out().files() { write_file(name, text) }
+  with_world(season.written_out(), () => {
     write_file("schedule", season.schedule_file())
     scene()
   })

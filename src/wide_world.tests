@@ -167,7 +167,7 @@ pub fn WideWorld.timetable_file(self) -> Text {
   flights
 }
 
-pub fn WideWorld.files(self) -> List<(Text, Text)> {
+pub fn WideWorld.table_file(self) -> Text {
   var rows = "name,arrival_terminal,arrival_airline,arrival_flights,"
     + "departure_terminal,departure_airline,departure_flights,first_date,last_date,minutes\n"
   for each in @times.rows {
@@ -182,11 +182,11 @@ pub fn WideWorld.files(self) -> List<(Text, Text)> {
     )
   }
 
-  [
-    ("table", rows),
-    ("order", @times.order.fields.map(field => "{field.name}").join("\n")),
-    ("timetable", @timetable_file()),
-  ]
+  rows
+}
+
+pub fn WideWorld.order_file(self) -> Text {
+  @times.order.fields.map(field => "{field.name}").join("\n")
 }
 
 // Fills some of a table's empty cells with a range, or an end of one, that leaves nothing out.
