@@ -1,5 +1,5 @@
-// These tests run the real main on a simulated machine, with the real C code.
-import time
+// Runs the real main on a simulated machine, with the real C code. The tests that do so are in
+// commands/, which has a file for each subject.
 import server/scenarios { CommandResult, run_command, start_command, write_file }
 import ./model_report {
   model_comparison, model_journey, model_journeys, model_lookup, model_season,
@@ -8,12 +8,12 @@ import ./small_world { with_shared_names }
 import ./wide_season { WideSeason }
 import ./wide_world { WideWorld, with_full_ranges }
 
-const example_table: Str = embed "../example/table.csv"
-const example_order: Str = embed "../example/order.txt"
-const example_timetable: Str = embed "../example/timetable.csv"
-const example_schedule: Str = embed "../example/schedule.csv"
+pub const example_table: Str = embed "../example/table.csv"
+pub const example_order: Str = embed "../example/order.txt"
+pub const example_timetable: Str = embed "../example/timetable.csv"
+pub const example_schedule: Str = embed "../example/schedule.csv"
 
-fn with_example(scene: fn()) {
+pub fn with_example(scene: fn()) {
   scenarios.run(
     main,
     autostart: false,
@@ -27,7 +27,7 @@ fn with_example(scene: fn()) {
   )
 }
 
-fn with_world(world: WideWorld, scene: fn()) {
+pub fn with_world(world: WideWorld, scene: fn()) {
   scenarios.run(main, autostart: false, () => {
     write_file("table", world.table_file())
     write_file("order", world.order_file())
@@ -36,11 +36,31 @@ fn with_world(world: WideWorld, scene: fn()) {
   })
 }
 
-fn write_table(rows: Str) { write_file("table", "{example_table.lines()[0]}\n{rows}") }
+pub fn with_season(season: WideSeason, scene: fn()) {
+  with_world(season.written_out(), () => {
+    write_file("schedule", season.schedule_file())
+    scene()
+  })
+}
 
-fn printed(text: Str) -> CommandResult { CommandResult { stdout: "{text}\n" } }
+pub fn write_table(rows: Str) { write_file("table", "{example_table.lines()[0]}\n{rows}") }
 
-fn refused(message: Str) -> CommandResult {
+pub fn write_timetable(flights: Str) {
+  write_file("timetable", "direction,airline,flight,terminal,time\n{flights}")
+}
+
+pub fn write_schedule(lines: Str) {
+  write_file("schedule", "{example_schedule.lines()[0]}\n{lines}")
+}
+
+pub fn compared(flights: Str) -> Text {
+  write_timetable(flights)
+  run_command("compare table order timetable").stdout
+}
+
+pub fn printed(text: Str) -> CommandResult { CommandResult { stdout: "{text}\n" } }
+
+pub fn refused(message: Str) -> CommandResult {
   CommandResult { exit_code: 2, stderr: "mct: {message}\n" }
 }
 
@@ -144,166 +164,10 @@ test "compare lists what changes, and allows exactly the required time" with sce
   })
 }
 
-fn write_timetable(flights: Str) {
-  write_file("timetable", "direction,airline,flight,terminal,time\n{flights}")
-}
-
-fn compared(flights: Str) -> Text {
-  write_timetable(flights)
-  run_command("compare table order timetable").stdout
-}
-
-test "compare begins with the codes that only one file has" with scenarios {
-  with_example(() => {
-    expect compared("""
-      arrival,AA,100,T3,2027-08-20T07:30+01:00
-      arrival,BA,1403,T5,2027-08-20T08:00+01:00
-      departure,BA,117,T5,2027-08-20T08:45+01:00
-      departure,BA,175,T5,2027-08-20T09:00+01:00
-      """)
-        .lines()
-      == [
-        "Codes that only one file has: 4",
-        "  terminal 3 is only in the table",
-        "  terminal 5 is only in the table",
-        "  terminal T3 is only in the timetable",
-        "  terminal T5 is only in the timetable",
-        "Now possible: 0",
-        "Now too tight: 0",
-        "Equally specific rows that disagree: 1",
-        "  120 min (summer-works) over 105 min (train-closed), as on 2027-08-15 OTHER-1@3 OTHER-1@5",
-      ]
-  })
-}
-
-test "a code counts in either case, and terminals come first" with scenarios {
-  with_example(() => {
-    write_table("""
-      within-2e,2e,,,2e,,,,,60
-      from-9,9,,,,,,,,90
-      to-4,,,,4,,,,,80
-      shuttle,2e,af,,2e,af,,,,45
-      wild,,any,,,any,,,,50
-      standard,,,,,,,,,75
-      """)
-    write_timetable("""
-      arrival,AF,10,2E,2027-03-01T08:00+01:00
-      arrival,KL,11,4,2027-03-01T12:00+01:00
-      departure,AF,20,2E,2027-03-01T08:45+01:00
-      departure,AF,21,2f,2027-03-01T08:50+01:00
-      departure,AF,22,10,2027-03-01T08:55+01:00
-      """)
-    expect run_command("compare table order timetable") == printed("""
-      Codes that only one file has: 5
-        terminal 10 is only in the timetable
-        terminal 2F is only in the timetable
-        departure terminal 4 is only in the table
-        terminal 9 is only in the table
-        airline ANY is only in the table
-      Now possible: 1
-        2027-03-01 AF-10@2E AF-20@2E, 08:00 to 08:45 (45 min): old 60 min (within-2e), new 45 min (shuttle)
-      Now too tight: 0
-      Equally specific rows that disagree: 0
-      """)
-  })
-}
-
-test "a timetable that's cut short before its departures gets a warning" with scenarios {
-  with_example(() => {
-    write_timetable(example_timetable.lines()[1..3].join("\n"))
-    expect run_command("compare table order timetable") == printed("""
-      Codes that only one file has: 2
-        departure terminal 5 is only in the table
-        departure airline BA is only in the table
-      Now possible: 0
-      Now too tight: 0
-      Equally specific rows that disagree: 1
-        120 min (summer-works) over 105 min (train-closed), as on 2027-08-15 OTHER-1@3 OTHER-1@5
-      """)
-  })
-}
-
-test "an airline that's misspelled on just the departures gets a warning" with scenarios {
-  with_example(() => {
-    write_file("schedule", example_schedule.replace("departure,BA,", "departure,BAW,"))
-    expect run_command("season table order schedule") == printed("""
-      Codes that only one file has: 1
-        departure airline BA is only in the table
-      Now possible: 0
-      Now too tight: 20
-        old 90 min (3-to-5), new 120 min (summer-works): 13
-          AA-100@3 BAW-175@5, 07:30 to 09:00 (90 min): 2027-08-02 to 2027-08-30, days 1.3.5..
-        old 90 min (3-to-5), new 105 min (train-closed): 7
-          AA-100@3 BAW-175@5, 07:30 to 09:00 (90 min): 2027-09-01 to 2027-09-15, days 1.3.5..
-      Equally specific rows that disagree: 1
-        120 min (summer-works) over 105 min (train-closed), as on 2027-08-15 OTHER-1@3 OTHER-1@5
-      """)
-  })
-}
-
-test "the warnings go by kind and then code, whatever their side" with scenarios {
-  with_example(() => {
-    write_table("""
-      2-to-4,2,,,4,,,,,90
-      3-to-5,3,,,5,,,,,130
-      ib-to-aa,,ib,,,AA,,,,0
-      ba-to-qr,,BA,,,QR,,,,45
-      standard,,,,,,,,,75
-      """)
-    write_timetable("""
-      arrival,BA,1403,3,2027-08-20T08:00+01:00
-      arrival,AA,100,4,2027-08-20T08:10+01:00
-      departure,QR,8,5,2027-08-20T09:00+01:00
-      departure,IB,3171,2F,2027-08-20T09:30+01:00
-      """)
-    expect run_command("compare table order timetable") == printed("""
-      Codes that only one file has: 5
-        terminal 2 is only in the table
-        terminal 2F is only in the timetable
-        departure terminal 4 is only in the table
-        departure airline AA is only in the table
-        arrival airline IB is only in the table
-      Now possible: 1
-        2027-08-20 BA-1403@3 QR-8@5, 08:00 to 09:00 (60 min): old 130 min (3-to-5), new 45 min (ba-to-qr)
-      Now too tight: 0
-      Equally specific rows that disagree: 0
-      """)
-  })
-}
-
-test "the timetable's terminals aren't listed if the table names none" with scenarios {
-  with_example(() => {
-    write_table("standard,,,,,,,,,75\nba,,BA,,,BA,,,,45")
-    write_timetable("""
-      arrival,BA,1,1,2027-03-01T08:00+00:00
-      departure,BA,2,1,2027-03-01T08:45+00:00
-      departure,VS,3,2,2027-03-01T08:45+00:00
-      """)
-    expect run_command("compare table order timetable") == printed("""
-      Now possible: 1
-        2027-03-01 BA-1@1 BA-2@1, 08:00 to 08:45 (45 min): old 75 min (standard), new 45 min (ba)
-      Now too tight: 0
-      Equally specific rows that disagree: 0
-      """)
-  })
-}
-
 test "an overnight connection has the date of its arrival" with scenarios {
   with_example(() => {
     flights = "arrival,AA,1,3,2027-09-15T23:30+01:00\ndeparture,BA,2,5,2027-09-16T01:10+01:00"
     expect compared(flights).contains("23:30 to 01:10 (100 min): old 90 min (3-to-5), new 105 min")
-  })
-}
-
-test "a timetable in UTC is refused, since it doesn't say which date's rows apply" with scenarios {
-  with_example(() => {
-    local = "arrival,AA,1,3,2027-06-01T00:30+01:00\ndeparture,BA,2,5,2027-06-01T02:10+01:00"
-    expect compared(local).contains("Now too tight: 1\n")
-    expect compared("arrival,AA,1,3,2027-05-31T23:30Z\ndeparture,BA,2,5,2027-06-01T01:10Z") == ""
-    expect run_command("compare table order timetable") == refused(
-      "timetable:2: time must be a whole minute of local time with its offset (not Z), "
-        + "like 2027-06-01T08:30+01:00"
-    )
   })
 }
 
@@ -393,23 +257,6 @@ test "a flight that's in the timetable twice has its connections listed twice" w
     expect compared(arrival + arrival + departure).starts_with(start)
     expect compared(arrival + departure + departure).starts_with(start)
   })
-}
-
-test "an empty timetable has no changes, and none of the table's codes" with scenarios {
-  with_example(() => {
-    expect compared("").lines()[..6] == [
-      "Codes that only one file has: 3",
-      "  terminal 3 is only in the table",
-      "  terminal 5 is only in the table",
-      "  airline BA is only in the table",
-      "Now possible: 0",
-      "Now too tight: 0",
-    ]
-  })
-}
-
-fn write_schedule(lines: Str) {
-  write_file("schedule", "{example_schedule.lines()[0]}\n{lines}")
 }
 
 test "season gathers connections by their rows, and into periods" with scenarios {
@@ -562,30 +409,6 @@ test "a season may have 731 days, and begins with the codes that only one file h
       Equally specific rows that disagree: 1
         120 min (summer-works) over 105 min (train-closed), as on 2027-08-15 OTHER-1@3 OTHER-1@5
       """)
-  })
-}
-
-test "a bad schedule is refused, with its line" with scenarios {
-  with_example(() => {
-    write_schedule("""
-      arrival,BA,1403,5,2027-01-01,2027-03-27,1234567,08:00+00:00
-      departure,BA,117,5,2028-10-29,2029-01-01,1234567,08:45+00:00
-      """)
-    expect run_command("season table order schedule")
-      == refused("schedule:3: the schedule spans more than 731 days")
-    write_schedule("""
-      arrival,BA,1403,5,2027-10-01,2027-10-31,1234567,08:00+01:00
-      departure,BA,117,5,2027-10-01,2027-10-30,1234567,08:45+01:00
-      arrival,BA,1403,5,2027-10-31,2027-11-30,1234567,08:00+00:00
-      """)
-    expect run_command("season table order schedule")
-      == refused("schedule:4: lines 2 and 4 both give the arrival BA-1403 at 08:00 on 2027-10-31")
-    write_schedule("""
-      arrival,BA,1403,5,2027-08-02,2027-08-31,12345,08:00+01:00
-      departure,BA,117,5,2027-08-02,2027-08-06,67,08:45+01:00
-      """)
-    expect run_command("season table order schedule")
-      == refused("schedule:3: the period has none of its days")
   })
 }
 
@@ -842,22 +665,6 @@ test "a range that leaves nothing out, in place of an empty cell, changes no out
   })
 }
 
-test "compare prints what the model does, whichever codes each file has" (seed: u16, change: u16)
-    with scenarios {
-  world = WideWorld(seed).mismatched(change)
-  with_world(world, () => {
-    expect run_command("compare table order timetable")
-      == CommandResult { stdout: model_comparison(world) }
-  })
-}
-
-fn with_season(season: WideSeason, scene: fn()) {
-  with_world(season.written_out(), () => {
-    write_file("schedule", season.schedule_file())
-    scene()
-  })
-}
-
 test "season prints what the model does" (seed: u16) with scenarios {
   season = WideSeason(seed)
   with_season(season, () => {
@@ -958,94 +765,10 @@ test "shuffling and splitting the schedule's lines never changes the report" (
   })
 }
 
-test "a mistake is reported with its file and line" with scenarios {
-  with_example(() => {
-    journey = "2027-03-01 BA-1@5 BA-2@5"
-    write_file("bad", "{example_table}late,,,,,,,,,soon\n")
-    expect run_command("lookup bad order {journey}")
-      == refused("bad:8: minutes must be a whole number, 0 or more")
-    write_file("short", "dates\n")
-    expect run_command("lookup table short {journey}")
-      == refused("short: arrival_terminal isn't listed")
-    expect run_command("lookup gone order {journey}") == refused("gone: no such file or folder")
-  })
-}
-
-test "every command refuses a table of hours and minutes" with scenarios {
-  command = each(
-    "lookup table order 2027-03-01 BA-1@5 BA-2@5",
-    "journeys table order",
-    "compare table order timetable",
-    "season table order schedule",
-  )
-  with_example(() => {
-    write_table("""
-      within-5,5,,,5,,,,,0100
-      3-to-5,3,,,5,,,,,0130
-      ba-shuttle,5,BA,1300-1499,5,BA,,,,0045
-      summer-works,3,,,5,,,2027-06-01,2027-08-31,0200
-      train-closed,3,,,5,,,2027-08-15,2027-09-15,0145
-      standard,,,,,,,,,0115
-      """)
-    expect run_command(command)
-      == refused("table:2: minutes can't begin with 0, so write plain minutes, such as 90 for 0130")
-  })
-}
-
-const open_quote = "a quoted cell has a line break, or a quote isn't closed"
-
-test "stray quotes can't swallow a flight, even one that's a cell short" with scenarios {
-  (first, second) = each((",,\"", ",\""), (",,\"two\nlines\"", ",,"))
-  lines = example_timetable.lines()
-  rest = lines[3..].map(line => "{line},,\n").join("")
-  with_example(() => {
-    write_file("timetable", "{lines[0]},n1,n2\n{lines[1]}{first}\n{lines[2]}{second}\n{rest}")
-    expect run_command("compare table order timetable") == refused("timetable:2: {open_quote}")
-  })
-}
-
-test "a flight that's written wrongly is refused" with scenarios {
-  flight = each("BA1@5", "BA-1", "BA-0@5", "BA-1@")
-  with_example(() => {
-    result = run_command("lookup table order 2027-03-01 {flight} BA-2@5")
-    expect result.exit_code == 2 and result.stderr.contains("BA-117@5")
-  })
-}
-
 test "a reader that goes away ends the tool with 141" with scenarios {
   with_example(() => {
     process = start_command("lookup table order 2027-03-01 BA-1@5 BA-2@5")
     process.close_output()
     expect process.wait_for_exit(1m) == 141
-  })
-}
-
-// Changes one byte of one of the example's files, or truncates the file there.
-test "damaged input is answered or refused, and never crashes" (position: u16, new_byte: u8?)
-    with scenarios {
-  (name, text) = each(
-    ("table", example_table),
-    ("order", example_order),
-    ("timetable", example_timetable),
-    ("schedule", example_schedule),
-  )
-  var damaged = copy text.bytes
-  at = Int(position) % damaged.size
-  if new_byte is some(byte) { damaged[at] = byte } else { damaged.truncate(at) }
-  with_example(() => {
-    write_file(name, damaged)
-    for command in [
-      "journeys table order",
-      "compare table order timetable",
-      "season table order schedule",
-    ] {
-      result = run_command(command)
-      if result.exit_code == 0 {
-        expect result.stdout.contains("Equally specific rows") and result.stderr == ""
-      } else {
-        expect result.exit_code == 2 and result.stdout == ""
-        expect result.stderr.starts_with("mct: {name}:")
-      }
-    }
   })
 }
