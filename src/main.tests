@@ -1,12 +1,11 @@
 // Runs the real main on a simulated machine, with the real C code. The tests that do so are in
 // commands/, which has a file for each subject.
 import server/scenarios { CommandResult, run_command, start_command, write_file }
-import ./model_report {
-  model_comparison, model_journey, model_journeys, model_lookup, model_season,
-}
+import ./model_report { model_season }
 import ./small_world { with_shared_names }
 import ./wide_season { WideSeason }
-import ./wide_world { WideWorld, with_full_ranges }
+import ./wide_world { WideWorld }
+import ./commands/models { expect_what_the_model_prints }
 
 pub const example_table: Str = embed "../example/table.csv"
 pub const example_order: Str = embed "../example/order.txt"
@@ -62,201 +61,6 @@ pub fn printed(text: Str) -> CommandResult { CommandResult { stdout: "{text}\n" 
 
 pub fn refused(message: Str) -> CommandResult {
   CommandResult { exit_code: 2, stderr: "mct: {message}\n" }
-}
-
-test "lookup shows an exception that the old order buried" with scenarios {
-  with_example(() => {
-    expect run_command("lookup table order 2027-03-01 BA-1400@5 ba-117@5")
-      == printed("old: 60 min (within-5)\nnew: 45 min (ba-shuttle)")
-    expect run_command("lookup table order 2027-03-01 U2-1@2 BA-117@5")
-      == printed("old: 75 min (standard)\nnew: 75 min (standard)")
-  })
-}
-
-test "lookup reports a tie, and gives the longer time" with scenarios {
-  with_example(() => {
-    expect run_command("lookup table order 2027-08-31 AA-100@3 BA-117@5") == printed("""
-      old: 90 min (3-to-5)
-      new: 120 min (summer-works)
-      tie: 105 min (train-closed) is equally specific, but the longer time applies
-      """)
-    expect run_command("lookup table order 2027-09-01 AA-100@3 BA-117@5")
-      == printed("old: 90 min (3-to-5)\nnew: 105 min (train-closed)")
-  })
-}
-
-test "journeys has an example of each concealed exception" with scenarios {
-  with_example(() => {
-    expect run_command("journeys table order") == printed("""
-      Concealed by the old order: 3
-        2027-01-01 BA-1300@5 BA-1@5: old 60 min (within-5), new 45 min (ba-shuttle)
-        2027-06-01 OTHER-1@3 OTHER-1@5: old 90 min (3-to-5), new 120 min (summer-works)
-        2027-09-01 OTHER-1@3 OTHER-1@5: old 90 min (3-to-5), new 105 min (train-closed)
-      Equally specific rows that disagree: 1
-        120 min (summer-works) over 105 min (train-closed), as on 2027-08-15 OTHER-1@3 OTHER-1@5
-      """)
-  })
-}
-
-test "a tie is reported even if more specific rows settle it" with scenarios {
-  with_example(() => {
-    low = "august-low,3,,,5,,1-4999,2027-08-01,2027-08-31,120"
-    high = "august-high,3,,,5,,5000-9999,2027-08-01,2027-08-31,120"
-    write_file("table", "{example_table}{low}\n{high}\n")
-    expect run_command("journeys table order").stdout.ends_with(
-      "120 min (summer-works) over 105 min (train-closed), but other rows apply wherever they overlap\n"
-    )
-  })
-}
-
-test "a row for flights 1-9999 doesn't bury an exception" with scenarios {
-  with_example(() => {
-    write_file("table", "{example_table}any-flight,,,,,,1-9999,,,30\n")
-    expect run_command("lookup table order 2027-07-01 AA-100@3 BA-175@5")
-      == printed("old: 90 min (3-to-5)\nnew: 120 min (summer-works)")
-  })
-}
-
-test "a row whose ranges leave nothing out is a standard row" with scenarios {
-  with_example(() => {
-    write_table("""
-      any-flight,,,1-9999,,,,,,30
-      always,,,,,,,0000-01-01,9999-12-31,75
-      no-end,,,,,,,,9999-12-31,40
-      """)
-    expect run_command("lookup table order 2027-07-01 AA-100@3 BA-175@5") == printed("""
-      old: 30 min (any-flight)
-      new: 75 min (always)
-      tie: 30 min (any-flight) is equally specific, but the longer time applies
-      tie: 40 min (no-end) is equally specific, but the longer time applies
-      """)
-  })
-}
-
-test "flights 1-9999 tie with an empty cell, and 2-9999 beat both" with scenarios {
-  with_example(() => {
-    write_table("""
-      ba-all,,,,,BA,1-9999,,,40
-      ba,,,,,BA,,,,55
-      ba-most,,,,,BA,2-9999,,,35
-      standard,,,,,,,,,75
-      """)
-    expect run_command("journeys table order") == printed("""
-      Concealed by the old order: 2
-        2027-01-01 OTHER-1@OTHER BA-1@OTHER: old 40 min (ba-all), new 55 min (ba)
-        2027-01-01 OTHER-1@OTHER BA-2@OTHER: old 40 min (ba-all), new 35 min (ba-most)
-      Equally specific rows that disagree: 1
-        55 min (ba) over 40 min (ba-all), as on 2027-01-01 OTHER-1@OTHER BA-1@OTHER
-      """)
-  })
-}
-
-test "compare lists what changes, and allows exactly the required time" with scenarios {
-  with_example(() => {
-    expect run_command("compare table order timetable") == printed("""
-      Now possible: 1
-        2027-08-20 BA-1403@5 BA-117@5, 08:00 to 08:45 (45 min): old 60 min (within-5), new 45 min (ba-shuttle)
-      Now too tight: 1
-        2027-08-20 AA-100@3 BA-175@5, 07:30 to 09:00 (90 min): old 90 min (3-to-5), new 120 min (summer-works)
-      Equally specific rows that disagree: 1
-        120 min (summer-works) over 105 min (train-closed), as on 2027-08-15 OTHER-1@3 OTHER-1@5
-      """)
-  })
-}
-
-test "an overnight connection has the date of its arrival" with scenarios {
-  with_example(() => {
-    flights = "arrival,AA,1,3,2027-09-15T23:30+01:00\ndeparture,BA,2,5,2027-09-16T01:10+01:00"
-    expect compared(flights).contains("23:30 to 01:10 (100 min): old 90 min (3-to-5), new 105 min")
-  })
-}
-
-test "a gap is real minutes on the night that the clocks change" with scenarios {
-  with_example(() => {
-    flights = "arrival,BA,1400,5,2027-10-31T01:30+01:00\ndeparture,BA,2,5,2027-10-31T01:20+00:00"
-    expect compared(flights).contains("01:30 to 01:20 (50 min): old 60 min (within-5), new 45 min")
-  })
-}
-
-test "a connection that a long time makes too tight is listed, even days later" with scenarios {
-  with_example(() => {
-    write_table("standard,,,,,,,,,75\nno-connection,,,,,QR,1999,,,9999")
-    write_timetable("""
-      arrival,BA,1,5,2027-06-01T08:00+01:00
-      departure,QR,1999,4,2027-06-01T09:14+01:00
-      departure,QR,1999,4,2027-06-02T09:15+01:00
-      departure,QR,1998,4,2027-06-03T09:15+01:00
-      departure,QR,1999,4,2027-06-08T06:38+01:00
-      departure,QR,1999,4,2027-06-08T06:39+01:00
-      """)
-    expect run_command("compare table order timetable") == printed("""
-      Now possible: 0
-      Now too tight: 2
-        2027-06-01 BA-1@5 QR-1999@4, 08:00 to 09:15 (1515 min): old 75 min (standard), new 9999 min (no-connection)
-        2027-06-01 BA-1@5 QR-1999@4, 08:00 to 06:38 (9998 min): old 75 min (standard), new 9999 min (no-connection)
-      Equally specific rows that disagree: 0
-      """)
-  })
-}
-
-test "a standard row of 9999 only counts where a lookup gives it" with scenarios {
-  with_example(() => {
-    write_table("""
-      within-5,5,,,5,,,,,60
-      ba-shuttle,5,BA,1300-1499,5,BA,,,,45
-      standard,,,,,,,,,9999
-      5-to-3,5,,,3,,,2027-08-21,,90
-      """)
-    write_timetable("""
-      arrival,BA,1403,5,2027-08-20T08:00+01:00
-      arrival,BA,1403,5,2027-08-21T08:00+01:00
-      departure,BA,117,5,2027-08-20T08:45+01:00
-      departure,BA,117,5,2027-08-24T08:45+01:00
-      departure,AA,101,3,2027-08-24T10:00+01:00
-      departure,AA,103,3,2027-08-28T06:38+01:00
-      departure,AA,105,3,2027-08-28T06:39+01:00
-      """)
-    expect run_command("compare table order timetable") == printed("""
-      Now possible: 3
-        2027-08-20 BA-1403@5 BA-117@5, 08:00 to 08:45 (45 min): old 60 min (within-5), new 45 min (ba-shuttle)
-        2027-08-21 BA-1403@5 AA-101@3, 08:00 to 10:00 (4440 min): old 9999 min (standard), new 90 min (5-to-3)
-        2027-08-21 BA-1403@5 AA-103@3, 08:00 to 06:38 (9998 min): old 9999 min (standard), new 90 min (5-to-3)
-      Now too tight: 0
-      Equally specific rows that disagree: 0
-      """)
-  })
-}
-
-test "connections are listed by the time of arrival, and then of departure" with scenarios {
-  with_example(() => {
-    listed = compared("""
-      departure,BA,2,5,2027-08-20T08:50+01:00
-      departure,BA,1,5,2027-08-20T08:45+01:00
-      arrival,BA,1402,5,2027-08-20T08:01+01:00
-      arrival,BA,1401,5,2027-08-20T08:00+01:00
-      arrival,BA,1400,5,2027-08-20T08:00+01:00
-      """)
-    expect listed.lines()[..8].map(line => "{line.cut('(').0.trim()}") == [
-      "Codes that only one file has: 1",
-      "terminal 3 is only in the table",
-      "Now possible: 5",
-      "2027-08-20 BA-1401@5 BA-1@5, 08:00 to 08:45",
-      "2027-08-20 BA-1400@5 BA-1@5, 08:00 to 08:45",
-      "2027-08-20 BA-1401@5 BA-2@5, 08:00 to 08:50",
-      "2027-08-20 BA-1400@5 BA-2@5, 08:00 to 08:50",
-      "2027-08-20 BA-1402@5 BA-2@5, 08:01 to 08:50",
-    ]
-  })
-}
-
-test "a flight that's in the timetable twice has its connections listed twice" with scenarios {
-  with_example(() => {
-    arrival = "arrival,BA,1400,5,2027-08-20T08:00+01:00\n"
-    departure = "departure,BA,1,5,2027-08-20T08:45+01:00\n"
-    start = "Codes that only one file has: 1\n  terminal 3 is only in the table\nNow possible: 2\n"
-    expect compared(arrival + arrival + departure).starts_with(start)
-    expect compared(arrival + departure + departure).starts_with(start)
-  })
 }
 
 test "season gathers connections by their rows, and into periods" with scenarios {
@@ -609,25 +413,6 @@ test "rows of one name can conceal and tie with each other, and each gets its li
   })
 }
 
-fn expect_what_the_model_prints(world: WideWorld) {
-  expect run_command("journeys table order")
-    == CommandResult { stdout: model_journeys(world.times) }
-  expect run_command("compare table order timetable")
-    == CommandResult { stdout: model_comparison(world) }
-  for at in 0..min(world.arrivals.size, world.departures.size) {
-    (arrival, departure) = (world.arrivals[at], world.departures[at])
-    journey = Journey { day: arrival.day(), arrival: arrival.leg, departure: departure.leg }
-    expect run_command("lookup table order {model_journey(journey)}")
-      == CommandResult { stdout: model_lookup(world.times, journey) }
-  }
-}
-
-test "each command prints what the model does, up to the ends of every range" (seed: u16)
-    with scenarios {
-  world = WideWorld(seed)
-  with_world(world, () => expect_what_the_model_prints(world))
-}
-
 test "each command prints what the model does when rows share names" (seed: u16, change: u16)
     with scenarios {
   var world = WideWorld(seed)
@@ -651,25 +436,6 @@ test "giving rows the same name changes no connection's minutes" (seed: u16, cha
   renamed = WideWorld { ..world, times: with_shared_names(world.times, change) }
   with_world(world, () => {
     expect compared_without_names(renamed) == compared_without_names(world)
-  })
-}
-
-test "a range that leaves nothing out, in place of an empty cell, changes no output" (
-  seed: u16,
-  change: u16,
-) with scenarios {
-  world = WideWorld(seed)
-  with_world(world, () => {
-    write_file("table", with_full_ranges(world.table_file(), change))
-    expect_what_the_model_prints(world)
-  })
-}
-
-test "season prints what the model does" (seed: u16) with scenarios {
-  season = WideSeason(seed)
-  with_season(season, () => {
-    expect run_command("season table order schedule")
-      == CommandResult { stdout: model_season(season.written_out()) }
   })
 }
 
