@@ -1,5 +1,5 @@
 // Which connections `compare` lists, and in what order.
-import server/scenarios { run_command }
+import server/scenarios { run_command, write_file }
 import /src/main { compared, printed, with_example, write_table, write_timetable }
 
 test "compare lists what changes, and allows exactly the required time" with scenarios {
@@ -107,5 +107,37 @@ test "a flight that's in the timetable twice has its connections listed twice" w
     start = "Codes that only one file has: 1\n  terminal 3 is only in the table\nNow possible: 2\n"
     expect compared(arrival + arrival + departure).starts_with(start)
     expect compared(arrival + departure + departure).starts_with(start)
+  })
+}
+
+test "a spreadsheet's untidy timetable is compared in full" with scenarios {
+  with_example(() => {
+    flights = """
+      Time,Direction,Airline,Flight,Terminal,Note
+      2027-10-31T01:30+01:00,arrival,BA,1401,5,"late, from Glasgow"
+      2027-10-31T01:30+01:00,arrival, ba ,1400,5,
+      ,,,,,
+      2027-10-31T01:20+00:00,departure,BA,2,5,
+      2027-10-31T01:15+00:00,departure,BA,1,5,
+      2027-10-31T01:15+00:00,departure,BA,1,5,
+      2027-10-31T01:14+00:00,departure,BA,3,5,
+      2027-10-31T01:30+00:00,departure,BA,4,5,
+      2027-09-15T23:30+01:00,arrival,AA,100,3,
+      2027-09-16T01:10+01:00,departure,BA,15,5,
+      """
+    write_file("timetable", "{flights}\n".replace("\n", "\r\n"))
+    expect run_command("compare table order timetable") == printed("""
+      Now possible: 6
+        2027-10-31 BA-1401@5 BA-1@5, 01:30 to 01:15 (45 min): old 60 min (within-5), new 45 min (ba-shuttle)
+        2027-10-31 BA-1401@5 BA-1@5, 01:30 to 01:15 (45 min): old 60 min (within-5), new 45 min (ba-shuttle)
+        2027-10-31 BA-1400@5 BA-1@5, 01:30 to 01:15 (45 min): old 60 min (within-5), new 45 min (ba-shuttle)
+        2027-10-31 BA-1400@5 BA-1@5, 01:30 to 01:15 (45 min): old 60 min (within-5), new 45 min (ba-shuttle)
+        2027-10-31 BA-1401@5 BA-2@5, 01:30 to 01:20 (50 min): old 60 min (within-5), new 45 min (ba-shuttle)
+        2027-10-31 BA-1400@5 BA-2@5, 01:30 to 01:20 (50 min): old 60 min (within-5), new 45 min (ba-shuttle)
+      Now too tight: 1
+        2027-09-15 AA-100@3 BA-15@5, 23:30 to 01:10 (100 min): old 90 min (3-to-5), new 105 min (train-closed)
+      Equally specific rows that disagree: 1
+        120 min (summer-works) over 105 min (train-closed), as on 2027-08-15 OTHER-1@3 OTHER-1@5
+      """)
   })
 }

@@ -13,6 +13,32 @@ test "lookup shows an exception that the old order buried" with scenarios {
   })
 }
 
+test "the order's file decides between two exceptions" with scenarios {
+  with_example(() => {
+    write_table("""
+      ba-shuttle,5,BA,1300-1499,5,BA,100-199,,,45
+      strike,,,,,,,2027-08-20,,100
+      standard,,,,,,,,,75
+      """)
+    write_file(
+      "order",
+      """
+        # Dates matter most here.
+        dates
+
+        arrival_terminal # then the terminals
+        departure_terminal
+        arrival_airline
+        departure_airline
+        arrival_flights
+        departure_flights
+        """,
+    )
+    expect run_command("lookup table order 2027-08-20 ba-1403@5 BA-117@5")
+      == printed("old: 45 min (ba-shuttle)\nnew: 100 min (strike)")
+  })
+}
+
 test "journeys has an example of each concealed exception" with scenarios {
   with_example(() => {
     expect run_command("journeys table order") == printed("""
@@ -22,6 +48,24 @@ test "journeys has an example of each concealed exception" with scenarios {
         2027-09-01 OTHER-1@3 OTHER-1@5: old 90 min (3-to-5), new 105 min (train-closed)
       Equally specific rows that disagree: 1
         120 min (summer-works) over 105 min (train-closed), as on 2027-08-15 OTHER-1@3 OTHER-1@5
+      """)
+  })
+}
+
+test "an example avoids the table's own OTHER, and a narrower range only ties" with scenarios {
+  with_example(() => {
+    write_table("""
+      standard,,,,,,,,,75
+      wide,,,,,BA,100-199,,,50
+      narrow,,,,,BA,100-109,,,40
+      remote,OTHER,,,,,,,2026-12-25,95
+      """)
+    expect run_command("journeys table order") == printed("""
+      Concealed by the old order: 2
+        2027-01-01 OTHER2-1@OTHER2 BA-100@OTHER2: old 75 min (standard), new 50 min (wide)
+        2026-12-25 OTHER2-1@OTHER OTHER2-1@OTHER2: old 75 min (standard), new 95 min (remote)
+      Equally specific rows that disagree: 1
+        50 min (wide) over 40 min (narrow), as on 2027-01-01 OTHER2-1@OTHER2 BA-100@OTHER2
       """)
   })
 }

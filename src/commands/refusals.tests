@@ -2,7 +2,7 @@
 import server/scenarios { run_command, write_file }
 import /src/main {
   compared, example_order, example_schedule, example_table, example_timetable, refused,
-  with_example, write_schedule, write_table,
+  with_example, write_schedule, write_table, write_timetable,
 }
 
 test "a mistake is reported with its file and line" with scenarios {
@@ -15,6 +15,17 @@ test "a mistake is reported with its file and line" with scenarios {
     expect run_command("lookup table short {journey}")
       == refused("short: arrival_terminal isn't listed")
     expect run_command("lookup gone order {journey}") == refused("gone: no such file or folder")
+  })
+}
+
+test "a row that leaves out just one flight isn't a standard row" with scenarios {
+  with_example(() => {
+    write_table("""
+      within-5,5,,,5,,,,,60
+      almost-all,,,2-9999,,,,,,75
+      """)
+    expect run_command("journeys table order")
+      == refused("table: there's no standard row, which has only a name and minutes")
   })
 }
 
@@ -51,6 +62,19 @@ test "a timetable in UTC is refused, since it doesn't say which date's rows appl
   })
 }
 
+test "one time in Z is refused, even where the airport's clocks show UTC" with scenarios {
+  with_example(() => {
+    write_timetable("""
+      arrival,BA,1403,5,2027-01-20T08:00+00:00
+      departure,BA,117,5,2027-01-20T08:45Z
+      """)
+    expect run_command("compare table order timetable") == refused(
+      "timetable:3: time must be a whole minute of local time with its offset (not Z), "
+        + "like 2027-06-01T08:30+01:00"
+    )
+  })
+}
+
 test "a bad schedule is refused, with its line" with scenarios {
   with_example(() => {
     write_schedule("""
@@ -72,6 +96,19 @@ test "a bad schedule is refused, with its line" with scenarios {
       """)
     expect run_command("season table order schedule")
       == refused("schedule:3: the period has none of its days")
+  })
+}
+
+test "a schedule's line is refused if its last flight is after the year 9999" with scenarios {
+  with_example(() => {
+    write_schedule("""
+      arrival,BA,1403,5,9999-12-20,9999-12-31,4,24:00+00:00
+      departure,BA,117,5,9999-12-20,9999-12-31,5,24:00+00:00
+      """)
+    expect run_command("season table order schedule") == refused(
+      "schedule:3: time must be a whole minute of local time with its offset (not Z), "
+        + "like 08:30+01:00"
+    )
   })
 }
 

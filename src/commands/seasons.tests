@@ -208,10 +208,16 @@ test "writing out season's periods gives just the connections that compare lists
 
 test "a connection that compare lists twice is in two periods" with scenarios {
   with_example(() => {
+    write_table("""
+      within-5,5,,,5,,,,,60
+      ba-shuttle,5,BA,1300-1499,5,BA,,,,45
+      standard,,,,,,,,,75
+      """)
+
     // The two departures are at the same instant, but on different local dates.
     write_schedule("""
       arrival,BA,1403,5,2027-08-02,2027-08-09,1,08:00-10:00
-      departure,BA,117,5,2027-08-02,2027-08-09,1,08:45-10:00
+      departure,BA,117,5,2027-08-02,2027-08-09,1,0845-1000
       departure,BA,117,5,2027-08-10,2027-08-10,2,08:45+14:00
       """)
     write_timetable("""
@@ -221,7 +227,14 @@ test "a connection that compare lists twice is in two periods" with scenarios {
       departure,BA,117,5,2027-08-09T08:45-10:00
       departure,BA,117,5,2027-08-10T08:45+14:00
       """)
-    expect run_command("season table order schedule").stdout.contains("Now possible: 3\n")
+    expect run_command("season table order schedule") == printed("""
+      Now possible: 3
+        old 60 min (within-5), new 45 min (ba-shuttle): 3
+          BA-1403@5 BA-117@5, 08:00 to 08:45 (45 min): 2027-08-02 to 2027-08-09, days 1......
+          BA-1403@5 BA-117@5, 08:00 to 08:45 (45 min): 2027-08-09
+      Now too tight: 0
+      Equally specific rows that disagree: 0
+      """)
     expect_the_connections_of_compare()
   })
 }

@@ -121,6 +121,33 @@ test "a name with several times has a group for each, in its own section" with s
   })
 }
 
+test "equal groups with the same names go by the old time, and then the new" with scenarios {
+  with_example(() => {
+    write_table("""
+      general,3,,,3,,,,,80
+      general,5,,,5,,,,,70
+      shuttle,3,BA,,3,BA,,,,40
+      shuttle,5,BA,,5,BA,,,,50
+      standard,,,,,,,,,90
+      """)
+    write_schedule("""
+      arrival,BA,1,3,2027-08-02,2027-08-08,1234567,08:00+01:00
+      arrival,BA,2,5,2027-08-02,2027-08-08,1234567,08:00+01:00
+      departure,BA,3,3,2027-08-02,2027-08-08,1234567,09:00+01:00
+      departure,BA,4,5,2027-08-02,2027-08-08,1234567,09:00+01:00
+      """)
+    expect run_command("season table order schedule") == printed("""
+      Now possible: 14
+        old 70 min (general), new 50 min (shuttle): 7
+          BA-2@5 BA-4@5, 08:00 to 09:00 (60 min): 2027-08-02 to 2027-08-08, days 1234567
+        old 80 min (general), new 40 min (shuttle): 7
+          BA-1@3 BA-3@3, 08:00 to 09:00 (60 min): 2027-08-02 to 2027-08-08, days 1234567
+      Now too tight: 0
+      Equally specific rows that disagree: 0
+      """)
+  })
+}
+
 test "rows that share a name keep their own places, and are as specific as their own cells"
     with scenarios {
   with_example(() => {
