@@ -1,7 +1,8 @@
 import random
 import ./journey { Leg }
+import ./model_lookups { model_new_row, model_old_row }
 import ./old_lookup { OldLookup }
-import ./small_world { SmallTable, model_covers, model_new_row }
+import ./small_world { SmallTable }
 import ./timetable
 import ./wide_world { WideWorld }
 
@@ -35,7 +36,7 @@ test "it lists the same changes as trying every pair of flights" (drawn: SmallTa
         departure: departure.leg,
       }
 
-      old_row = times.rows.filter(row => model_covers(row, journey))[0]
+      old_row = model_old_row(times, journey)
       new_row = model_new_row(times, journey)
       gap = departure.at - arrival.at
       if (gap >= old_row.minutes) == (gap >= new_row.minutes) { continue }
@@ -68,7 +69,7 @@ test "a row's time costs no lookups but those of connections that get it" (seed:
   for arrival in flights.arrivals {
     too_tight_for_a_lookup += flights.departures.count(departure => {
       journey = journey_of(arrival, departure)
-      old_row = world.times.rows.filter(row => model_covers(row, journey))[0]
+      old_row = model_old_row(world.times, journey)
       new_row = model_new_row(world.times, journey)
       0 <= departure.at - arrival.at < max(old_row.minutes, new_row.minutes)
     })

@@ -1,6 +1,7 @@
+import ./model_lookups { model_new_row, model_old_row }
 import ./precedence { Field, Precedence }
 import ./row { Row, Side, Span }
-import ./small_world { SmallTable, all_journeys, model_covers, model_new_row }
+import ./small_world { SmallTable, all_journeys }
 
 fn arriving(name: Str, first: Int, last: Int, minutes: Size) -> Row {
   Row { name, arrival: Side { flights: Span { first, last } }, minutes }
@@ -48,7 +49,7 @@ test "it finds the same pairs of rows as trying every journey" (drawn: SmallTabl
 
 // The names of the old row and the new one, if their times differ.
 fn model_change(times: MinimumTimes, journey: Journey) -> (Text, Text)? {
-  old_row = try times.rows.first_where(row => model_covers(row, journey))
+  old_row = model_old_row(times, journey)
   new_row = model_new_row(times, journey)
   if old_row.minutes == new_row.minutes { none } else { (old_row.name, new_row.name) }
 }

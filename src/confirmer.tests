@@ -1,12 +1,9 @@
 import random
 import ./journey { Leg }
+import ./model_lookups { model_first_match }
 import ./old_lookup { OldLookup }
 import ./row { Side, Span }
-import ./small_world { SmallTable, all_journeys, model_covers }
-
-fn predicted(rows: [Row], journey: Journey) -> Size {
-  rows.find_where(row => model_covers(row, journey)) else panic("there's a standard row")
-}
+import ./small_world { SmallTable, all_journeys }
 
 test "each answer is the first matching row, whatever was asked before" (
   drawn: SmallTable,
@@ -25,7 +22,7 @@ test "each answer is the first matching row, whatever was asked before" (
   rng.shuffle(edit journeys)
   var confirmer = Confirmer(rows, :once_for_each_row)
   for journey in journeys {
-    first = predicted(rows, journey)
+    first = try model_first_match(rows, journey)
     expect confirmer.confirm(first, journey) == first
   }
 }
@@ -36,7 +33,7 @@ test "the C code is asked just once for each answer" (drawn: SmallTable) {
   journeys = all_journeys().filter(each => each.arrival.number < 3 and each.departure.number < 3)
   var confirmer = Confirmer(rows, :once_for_each_row), answers = Set<Size>()
   for journey in journeys {
-    answers.add(confirmer.confirm(predicted(rows, journey), journey))
+    answers.add(confirmer.confirm(try model_first_match(rows, journey), journey))
   }
 
   expect OldLookup.first_match.calls.size == answers.size

@@ -1,8 +1,9 @@
 import random
 import ./journey { Leg }
+import ./model_lookups { model_new_row }
 import ./precedence { Field }
 import ./row { Side, Span }
-import ./small_world { SmallTable, all_journeys, model_new_row }
+import ./small_world { SmallTable, all_journeys }
 
 fn applied(exceptions: [Row], fields: [Field; 7]) -> Text {
   standard: List<Row> = [Row { name: "standard", minutes: 90 }]

@@ -2,15 +2,11 @@
 import ./concealed
 import ./journey { Journey, Leg }
 import ./minimum_times { MinimumTimes }
+import ./model_lookups { model_finalists, model_new_row, model_old_row }
 import ./model_period { model_periods }
 import ./row { Row, Side, Span }
-import ./small_world { model_covers, model_finalists, model_new_row }
 import ./ties
 import ./wide_world { WideWorld, date_text }
-
-fn model_old_row(times: MinimumTimes, journey: Journey) -> Row {
-  times.rows.filter(row => model_covers(row, journey))[0]
-}
 
 fn model_time(row: Row) -> Text { "{row.minutes} min ({row.name})" }
 

@@ -1,7 +1,8 @@
 // These tests call the real C code.
 import ./journey { Leg }
+import ./model_lookups { model_first_match }
 import ./row { Side }
-import ./small_world { SmallRow, all_journeys, model_covers, rows_of }
+import ./small_world { SmallRow, all_journeys, rows_of }
 
 fn shuttle() -> Journey {
   Journey {
@@ -31,6 +32,6 @@ test "the C lookup finds the first row that covers a journey" (drawn: List<Small
   journeys = all_journeys()
   for at in Int(pick) % 97..journeys.size by 97 {
     journey = journeys[at]
-    expect old_table.first_match(journey) == rows.find_where(row => model_covers(row, journey))
+    expect old_table.first_match(journey) == model_first_match(rows, journey)
   }
 }

@@ -1,6 +1,7 @@
 import ./journey { parse_day }
+import ./model_lookups { model_covers }
 import ./row { Span }
-import ./small_world { SmallRow, all_journeys, model_covers, rows_of }
+import ./small_world { SmallRow, all_journeys, rows_of }
 
 fn from_terminal(terminal: Code) -> Row {
   Row { name: "x", arrival: Side { terminal }, minutes: 0 }

@@ -1,4 +1,5 @@
-import ./small_world { SmallRow, all_journeys, model_covers, rows_of }
+import ./model_lookups { model_covers }
+import ./small_world { SmallRow, all_journeys, rows_of }
 
 test "a row covers the journeys that fit all of its fields" (drawn: SmallRow) {
   row = rows_of([drawn])[0]

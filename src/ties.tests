@@ -1,7 +1,6 @@
+import ./model_lookups { model_covers, model_names, model_new_row }
 import ./precedence { Field }
-import ./small_world {
-  SmallRow, SmallSide, SmallTable, all_journeys, model_covers, model_names, model_new_row,
-}
+import ./small_world { SmallRow, SmallSide, SmallTable, all_journeys }
 
 // Two drawn rows seldom name the same fields, so this makes the arrival's fields the only ones.
 fn with_many_ties(drawn: SmallTable) -> MinimumTimes {
