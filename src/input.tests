@@ -1,15 +1,16 @@
-table Note    | written: Str                | is_sound: Bool | opens_a_quote: Bool {
-  empty       | ""                          | true           | false
-  plain       | "daily"                     | true           | false
-  quoted      | "\"Mon, Tue, \"\"Wed\"\"\"" | true           | false
-  only_ends   | "daily\""                   | false          | false
-  ditto       | "\""                        | false          | true
-  spaced      | " \" "                      | false          | true
-  only_opens  | "\"daily"                   | false          | true
-  two_lines   | "\"daily,\nin summer\""     | false          | true
-  windows     | "\"daily\r\nin summer\""    | false          | true
-  old_mac     | "\"daily\rin summer\""      | false          | true
-  just_breaks | "\"\n\""                    | false          | true
+// What a cell might hold, in a column that's ignored.
+pub table Note | written: Str                | is_sound: Bool | opens_a_quote: Bool {
+  empty        | ""                          | true           | false
+  plain        | "daily"                     | true           | false
+  quoted       | "\"Mon, Tue, \"\"Wed\"\"\"" | true           | false
+  only_ends    | "daily\""                   | false          | false
+  ditto        | "\""                        | false          | true
+  spaced       | " \" "                      | false          | true
+  only_opens   | "\"daily"                   | false          | true
+  two_lines    | "\"daily,\nin summer\""     | false          | true
+  windows      | "\"daily\r\nin summer\""    | false          | true
+  old_mac      | "\"daily\rin summer\""      | false          | true
+  just_breaks  | "\"\n\""                    | false          | true
 }
 
 fn written(notes: [Note]) -> Text { notes.map(note => "{note.written}").join(",") }

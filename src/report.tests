@@ -5,7 +5,7 @@ import ./old_lookup { OldLookup }
 import ./precedence { Field, Precedence }
 import ./row { Side, Span }
 import ./schedule
-import ./small_world { SmallTable, all_journeys, with_shared_names }
+import ./small_world { Crowding, SmallTable, all_journeys, with_shared_names }
 
 test "shuffling the table doesn't change how its ties are reported" (drawn: SmallTable, seed: u16) {
   times = drawn.times()
@@ -18,7 +18,7 @@ test "ties between shared names are the model's, however the table is shuffled" 
   drawn: SmallTable,
   seed: u16,
 ) {
-  times = with_shared_names(drawn.full_of_ties(), seed)
+  times = with_shared_names(drawn.crowded(:both_flights), seed)
   var rows = copy times.rows, rng = random.new(seed)
   rng.shuffle(edit rows)
   expect tie_section(times) == model_ties(times)
@@ -118,8 +118,8 @@ test "lookup has one tie line for a shared name, with its longest tied time" {
   ]
 }
 
-test "lookup prints what the model does" (drawn: SmallTable, is_crowded: Bool, pick: u16) {
-  var times = if is_crowded { drawn.full_of_ties() } else { drawn.times() }
+test "lookup prints what the model does" (drawn: SmallTable, pick: u16) {
+  var times = drawn.crowded(each(Crowding.all))
   if each(false, true) { times = with_shared_names(times, pick) }
   journeys = all_journeys()
   for at in Int(pick) % 211..journeys.size by 211 {

@@ -14,7 +14,12 @@ pub type SmallNumber = Int where 1 <= it <= 3
 pub type SmallMinutes = Int where 0 <= it <= 3
 
 pub data SmallSpan { one_end: SmallNumber, other_end: SmallNumber }
-pub data SmallSide { terminal: SmallCode?, airline: SmallCode?, flights: SmallSpan? }
+
+pub data SmallSide {
+  terminal: SmallCode? = none,
+  airline: SmallCode? = none,
+  flights: SmallSpan? = none,
+}
 
 pub data SmallRow {
   arrival: SmallSide,
@@ -61,11 +66,17 @@ pub fn SmallTable.times(self) -> MinimumTimes {
   MinimumTimes { rows, order: Precedence { fields } }
 }
 
-// Two drawn rows seldom name the same fields. Here they all name the arrival's flights and the
-// departure's, and nothing else, so they tie wherever they overlap.
-pub fn SmallTable.full_of_ties(self) -> MinimumTimes {
-  exceptions = @exceptions.map(row => {
-    SmallRow {
+// Two drawn rows seldom name the same fields. Leaving them fewer to name makes them tie more often.
+pub type Crowding =
+  | as_drawn
+  | arrival_only  // They may still name different fields, so a third row can settle a tie.
+  | both_flights  // They all name just these two fields, so they tie wherever they overlap.
+
+pub fn SmallTable.crowded(self, crowding: Crowding) -> MinimumTimes {
+  exceptions = @exceptions.map(row => match crowding {
+    :as_drawn => row
+    :arrival_only => SmallRow { ..row, departure: SmallSide {}, days: none }
+    :both_flights => SmallRow {
       ..row,
       arrival: row.arrival.only_flights(),
       departure: row.departure.only_flights(),
@@ -76,19 +87,15 @@ pub fn SmallTable.full_of_ties(self) -> MinimumTimes {
   SmallTable { ..self, exceptions }.times()
 }
 
+fn SmallSide.only_flights(self) -> SmallSide {
+  SmallSide { flights: @flights else SmallSpan { one_end: 1, other_end: 3 } }
+}
+
 // Gives each row one of three names, two of which differ only by a capital.
 pub fn with_shared_names(times: MinimumTimes, seed: u16) -> MinimumTimes {
   var rng = random.new(seed)
   rows = times.rows.map(row => Row { ..row, name: ["a", "A", "b"][rng.below(3)] })
   MinimumTimes { rows, order: times.order }
-}
-
-fn SmallSide.only_flights(self) -> SmallSide {
-  SmallSide {
-    terminal: none,
-    airline: none,
-    flights: @flights else SmallSpan { one_end: 1, other_end: 3 },
-  }
 }
 
 // Every journey that such a table can tell apart. No row names the code C, or the number 4.

@@ -1,33 +1,24 @@
 import ./model_lookups { model_covers, model_names, model_new_row }
 import ./precedence { Field }
-import ./small_world { SmallRow, SmallSide, SmallTable, all_journeys }
+import ./small_world { Crowding, SmallTable, all_journeys }
 
-// Two drawn rows seldom name the same fields, so this makes the arrival's fields the only ones.
-fn with_many_ties(drawn: SmallTable) -> MinimumTimes {
-  anything = SmallSide { terminal: none, airline: none, flights: none }
-  SmallTable {
-    ..drawn,
-    exceptions: drawn.exceptions.map(row => SmallRow { ..row, departure: anything, days: none }),
-  }.times()
-}
-
-test "it finds the same ties as trying every journey" (drawn: SmallTable, is_crowded: Bool) {
-  times = if is_crowded { with_many_ties(drawn) } else { drawn.times() }
+test "it finds the same ties as trying every journey" (drawn: SmallTable) {
+  times = drawn.crowded(each(Crowding.all))
   journeys = all_journeys()
+  winners = journeys.map(journey => model_new_row(times, journey))
   var expected = List<(Size, Size, Bool)>()
   for longer_at, longer in times.rows {
+    covered =
+      List.filled_by(journeys.size, at => at).filter(at => model_covers(longer, journeys[at]))
     for shorter_at, shorter in times.rows {
       if longer.minutes <= shorter.minutes { continue }
       if Field.all.any(field => model_names(longer, field) != model_names(shorter, field)) {
         continue
       }
 
-      shared =
-        journeys.filter(journey => model_covers(longer, journey) and model_covers(shorter, journey))
+      shared = covered.filter(at => model_covers(shorter, journeys[at]))
       if shared.is_empty() { continue }
-      expected.push(
-        (longer_at, shorter_at, shared.any(journey => model_new_row(times, journey) == longer))
-      )
+      expected.push((longer_at, shorter_at, shared.any(at => winners[at] == longer)))
     }
   }
 

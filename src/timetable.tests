@@ -1,4 +1,4 @@
-import ./input { Mistake }
+import ./input { Mistake, Note }
 import ./wide_world { date_text }
 
 fn read_lines(lines: Str) -> Timetable { parse("direction,airline,flight,terminal,time\n{lines}") }
@@ -129,20 +129,21 @@ test "a time with no offset is refused, however it's punctuated" (day: u16, minu
   }
 }
 
-table Note   | written: Str                | is_bad: Bool {
-  empty      | ""                          | false
-  plain      | "daily"                     | false
-  quoted     | "\"Mon, Tue, \"\"Wed\"\"\"" | false
-  two_lines  | "\"daily,\nin summer\""     | true
-  ditto      | "\""                        | true
-  spaced     | " \" "                      | true
-  only_opens | "\"daily"                   | true
-  only_ends  | "daily\""                   | true
-}
-
-test "whatever the notes hold, every flight is read or the file is refused" (notes: [Note; 4]) {
+test "whatever the notes hold, every flight is read or the file is refused" {
   rows = [columns.join(",")] + [1, 2, 3].map(number => "arrival,BA,{number},5,2027-06-01T09:00+01")
   note_at = each(0..=columns.size)
+  for first in Note.all {
+    for second in Note.all {
+      for third in Note.all {
+        for fourth in Note.all {
+          expect_no_flight_lost(rows, [first, second, third, fourth], note_at)
+        }
+      }
+    }
+  }
+}
+
+fn expect_no_flight_lost(rows: [Text], notes: [Note], note_at: Size) {
   var text = ""
   for at, row in rows {
     var cells = row.split(',').list()
@@ -151,7 +152,7 @@ test "whatever the notes hold, every flight is read or the file is refused" (not
   }
 
   timetable = parse(text) catch _ {
-    expect notes.any(note => note.is_bad)
+    expect notes.any(note => not note.is_sound)
     return
   }
 
