@@ -84,6 +84,37 @@ test "each flight has to be in the years 0 to 9999, but only on the line's own d
   }
 }
 
+test "a line's last flight is refused just when a timetable would refuse it" {
+  clock = each("22:59", "22:59:60", "23:00", "23:01", "23:59", "23:59:60", "24:00")
+  offset = each("+01:00", "+00:00", "-00:01", "-01:00", "-23:59")
+  rows = "arrival,BA,1,5,9999-12-30T{clock}{offset}\narrival,BA,1,5,9999-12-31T{clock}{offset}"
+  line = "arrival,BA,1,5,9999-12-30,9999-12-31,45,{clock}{offset}"
+  expected = read_timetable(rows) catch _ {
+    expect read_lines(line) fails Mistake { line: 2, .. }
+    return
+  }
+
+  expect read_lines(line) == expected
+}
+
+test "of a repeated flight and one after the year 9999, the earlier is reported" {
+  expect refusal("""
+    arrival,BA,1,5,9999-12-30,9999-12-30,4,24:00+00:00
+    arrival,BA,1,5,9999-12-29,9999-12-31,345,24:00+00:00
+    """)
+    == Mistake {
+      line: 3,
+      message: "lines 2 and 3 both give the arrival BA-1 at 00:00 on 9999-12-31",
+    }
+
+  expect refusal("""
+    arrival,BA,1,5,9999-12-31,9999-12-31,5,23:00+00:00
+    arrival,BA,1,5,9999-12-29,9999-12-31,345,23:00-01:00
+    """)?.message
+      .starts_with("time must be")
+    == true
+}
+
 test "a line needs both dates, in order, and one of its days between them" {
   (period, message) = each(
     (",2027-08-06,1", "first_date must be a date like 2027-03-28"),
