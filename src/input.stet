@@ -1,5 +1,7 @@
 // What the readers of the three input files share.
 import csv
+import ./journey { parse_day }
+import ./row { Days, Span }
 
 // A mistake in a file. It has no line if it's about the file as a whole.
 pub data Mistake { line: Int? = none, message: Text }
@@ -24,6 +26,21 @@ pub fn Cells.required<T: Owned>(self, column: Str, expected: Str, parse: fn(Str)
 pub fn Cells.optional<T: Owned>(self, column: Str, expected: Str, parse: fn(Str) -> T?) -> T? {
   if @get(column).is_empty() { return none }
   @required(column, "empty or {expected}", parse)
+}
+
+// Reads first_date and last_date. An empty one is that end of `if_empty`, or refused if that's
+// none.
+pub fn Cells.date_range(self, if_empty: Days?) -> Days {
+  first = @day("first_date", if_empty?.first)
+  last = @day("last_date", if_empty?.last)
+  if first > last { fail @mistake("first_date is after last_date") }
+  Span { first, last }
+}
+
+fn Cells.day(self, column: Str, if_empty: Int?) -> Int {
+  expected = "a date like 2027-03-28"
+  fallback = if_empty else return @required(column, expected, parse_day)
+  @optional(column, expected, parse_day) else fallback
 }
 
 // Passes each row to `handle`. The header has to have all of `columns`, in any order.

@@ -2,10 +2,10 @@
 import time { DayNumber, TimeOfDay }
 import zone
 import ./input { Cells }
-import ./journey { Code, FlightNumber, Leg, parse_day }
+import ./journey { Code, FlightNumber, Leg }
 import ./period { Period, parse_weekdays }
 import ./row { Span }
-import ./timetable { Direction, Flight, Instant, Timetable }
+import ./timetable { Direction, Flight, Timetable }
 
 const columns: [Str] = [
   "direction", "airline", "flight", "terminal", "first_date", "last_date", "days", "time",
@@ -68,9 +68,7 @@ fn widened(season: Span?, period: Period) -> Span? {
 }
 
 fn read_period(cells: Cells) -> Period {
-  first = cells.required("first_date", "a date like 2027-03-28", parse_day)
-  last = cells.required("last_date", "a date like 2027-03-28", parse_day)
-  if first > last { fail cells.mistake("first_date is after last_date") }
+  Span { first, last } = cells.date_range(if_empty: none)
   weekdays = cells.required(
     "days",
     "digits from 1 (Monday) to 7 (Sunday), none twice, like 1.3.5..",
@@ -80,12 +78,12 @@ fn read_period(cells: Cells) -> Period {
 }
 
 fn read_flight(cells: Cells, leg: Leg, day: DayNumber) -> Flight {
-  (local, at) = cells.required(
-    "time",
-    "a whole minute of local time with its offset (not Z), like 08:30+01:00",
-    cell => parse_time_on(day, cell),
-  )
-  Flight { leg, local, at }
+  (date, clock) = ("{time.Date.from_day_number(day)}", cells.get("time"))
+
+  // ISO 8601 only allows a time with no colons, such as 0830+0100, after a date with no hyphens.
+  timetable.parse_flight(leg, "{date}T{clock}")
+    else timetable.parse_flight(leg, "{date.replace("-", "")}T{clock}")
+    else fail timetable.bad_time(cells, example: "08:30+01:00")
 }
 
 // Returns the same flight this many days later.
@@ -96,11 +94,4 @@ fn later(flight: Flight, days: Int) -> Flight {
     local: zone.LocalTime { date, time: flight.local.time },
     at: flight.at + days * 24 * 60,
   }
-}
-
-fn parse_time_on(day: DayNumber, text: Str) -> (zone.LocalTime, Instant)? {
-  date = "{time.Date.from_day_number(day)}"
-
-  // ISO 8601 only allows a time with no colons, such as 0830+0100, after a date with no hyphens.
-  timetable.parse_time("{date}T{text}") else timetable.parse_time("{date.replace("-", "")}T{text}")
 }

@@ -3,7 +3,7 @@ import ./input { Cells, Mistake }
 import ./journey { parse_code, parse_flight_number }
 import ./minimum_times { MinimumTimes }
 import ./precedence { Field, Precedence }
-import ./row { Days, Flights, Minutes, Row, Side, Span }
+import ./row { Flights, Minutes, Row, Side, Span }
 
 const columns: [Str] = [
   "name", "arrival_terminal", "arrival_airline", "arrival_flights", "departure_terminal",
@@ -55,7 +55,7 @@ fn read_row(cells: Cells) -> Row {
     name: cells.required("name", "one line of text", parse_name),
     arrival: read_side(cells, "arrival"),
     departure: read_side(cells, "departure"),
-    days: read_days(cells),
+    days: cells.date_range(if_empty: row.all_days),
     minutes: read_minutes(cells),
   }
 }
@@ -70,14 +70,6 @@ fn read_side(cells: Cells, side: Str) -> Side {
       parse_flights,
     ) else row.all_flights,
   }
-}
-
-fn read_days(cells: Cells) -> Days {
-  first_day = cells.optional("first_date", "a date like 2027-03-28", journey.parse_day)
-  last_day = cells.optional("last_date", "a date like 2027-03-28", journey.parse_day)
-  (first, last) = (first_day else row.all_days.first, last_day else row.all_days.last)
-  if first > last { fail cells.mistake("first_date is after last_date") }
-  Span { first, last }
 }
 
 fn read_minutes(cells: Cells) -> Minutes {

@@ -1,7 +1,7 @@
 // The flights that arrive at the airport and leave it.
 import time { TimeOfDay }
 import zone
-import ./input { Cells }
+import ./input { Cells, Mistake }
 import ./journey { Leg, parse_code, parse_flight_number }
 
 // Minutes since 1970 in UTC, so that a gap is right even on a night when the clocks change.
@@ -53,18 +53,18 @@ pub fn read_leg(cells: Cells) -> Leg {
 }
 
 fn read_flight(cells: Cells) -> Flight {
-  leg = read_leg(cells)
-  (local, at) = cells.required(
-    "time",
-    "a whole minute of local time with its offset (not Z), like 2027-06-01T08:30+01:00",
-    parse_time,
-  )
-  Flight { leg, local, at }
+  parse_flight(read_leg(cells), cells.get("time"))
+    else fail bad_time(cells, example: "2027-06-01T08:30+01:00")
+}
+
+pub fn bad_time(cells: Cells, example: Str) -> Mistake {
+  cells.mistake("time must be a whole minute of local time with its offset (not Z), like {example}")
 }
 
 const after_date = ascii_set("Tt ")
 
-pub fn parse_time(text: Str) -> (zone.LocalTime, Instant)? {
+// Returns the leg's flight at the date and time that `text` gives.
+pub fn parse_flight(take leg: Leg, text: Str) -> Flight? {
   parsed = try zone.parse_iso8601(text)
   (stamp, _tags) = text.cut('[')
 
@@ -81,5 +81,5 @@ pub fn parse_time(text: Str) -> (zone.LocalTime, Instant)? {
   // 24:00 on the last day of 9999 has no date, and comes back as the millisecond before it.
   local = parsed.local_time()
   if local.time.ms != 0 { return none }
-  (local, micros / 1m.micros())
+  Flight { leg, local, at: micros / 1m.micros() }
 }
