@@ -3,6 +3,7 @@ import time { TimeOfDay }
 import zone
 import ./input { Cells, Mistake }
 import ./journey { Leg, parse_code, parse_flight_number }
+import ./row { all_days }
 
 // Minutes since 1970 in UTC, so that a gap is right even on a night when the clocks change.
 pub type Instant = Int where -(1 << 34) <= it <= 1 << 34
@@ -15,9 +16,19 @@ pub data Timetable { arrivals: InTimeOrder, departures: InTimeOrder }
 
 pub type Direction = arrival | departure
 
+const minutes_in_a_day = 24 * 60
 const columns: [Str] = ["direction", "airline", "flight", "terminal", "time"]
 
 pub fn clock(local: TimeOfDay) -> Text { "{local.hour.zero_pad(2)}:{local.minute.zero_pad(2)}" }
+
+// Returns the same flight this many days later, or none if that's outside the years 0 to 9999,
+// either locally or in UTC. `parse_flight` refuses the same flights.
+pub fn Flight.days_later(self, days: Int) -> Flight? {
+  date = try @local.date.plus_days(days)
+  at = @at + days * minutes_in_a_day
+  if not all_days.has(at.floor_div(minutes_in_a_day)) { return none }
+  Flight { leg: @leg, local: zone.LocalTime { date, time: @local.time }, at }
+}
 
 // Flights in the same minute keep their order.
 pub fn Timetable.new(take arrivals: List<Flight>, take departures: List<Flight>) -> Timetable {
