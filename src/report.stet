@@ -10,7 +10,7 @@ import ./row { Minutes, Row, Side, Span }
 import ./season { Group, Heading, Recurring }
 import ./ties
 import ./timetable { Instant, Timetable, clock }
-import ./unmatched { Kind }
+import ./unmatched { Kind, Unmatched }
 
 fn named_time(minutes: Minutes, name: Str) -> Text { "{minutes} min ({name})" }
 
@@ -93,12 +93,20 @@ fn in_time_order(take listed: List<Listed>) -> List<Text> {
   lines
 }
 
+fn describe_unmatched(kind: Kind, found: Unmatched) -> Text {
+  code = "{kind.name} {found.code}"
+  match found.mismatch {
+    :only_in_table => "{code} is only in the table"
+    :only_in_timetable => "{code} is only in the timetable"
+    :only_in_table_for(direction) => "{direction.name} {code} is only in the table"
+  }
+}
+
 fn code_section(times: MinimumTimes, timetable: Timetable) -> Text {
   var lines = List<Text>()
   for kind in Kind.all {
     for found in unmatched.find_all(times.rows, timetable, kind) {
-      side = found.side.map(direction => "{direction.name} ") else ""
-      lines.push("{side}{kind.name} {found.code} is only in the {found.only_in.name}")
+      lines.push(describe_unmatched(kind, found))
     }
   }
 

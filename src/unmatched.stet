@@ -6,14 +6,18 @@ import ./row { Row, Side }
 import ./timetable { Direction, Flight, Timetable }
 
 pub type Kind = terminal | airline
-pub type File = table | timetable
 
-// `side` is where the table names the code, if flights have it only on the other side.
-pub data Unmatched { code: Code, only_in: File, side: Direction? = none }
+pub type Mismatch =
+  | only_in_table
+  | only_in_timetable
+  // The table names the code for this direction, but only flights in the other direction have it.
+  | only_in_table_for(Direction)
 
-spec fn table_has_on(rows: [Row], side: Direction, kind: Kind, code: Code) -> Bool {
+pub data Unmatched { code: Code, mismatch: Mismatch }
+
+spec fn table_has_on(rows: [Row], direction: Direction, kind: Kind, code: Code) -> Bool {
   any row in rows {
-    match (side, kind) {
+    match (direction, kind) {
       (:arrival, :terminal) => row.arrival.terminal == code
       (:arrival, :airline) => row.arrival.airline == code
       (:departure, :terminal) => row.departure.terminal == code
@@ -48,15 +52,17 @@ spec fn names_a_terminal(rows: [Row]) -> Bool {
 spec fn is_flown_or_listed(side: Side, flights: [Flight], kind: Kind, listed: [Unmatched]) -> Bool {
   code = (if kind == :terminal { side.terminal } else { side.airline }) else return true
   any_flight_has(flights, kind, code)
-    or any each in listed { each.code == code and each.only_in == :table }
+    or any each in listed { each.code == code and each.mismatch != :only_in_timetable }
 }
 
-fn codes_in_table(rows: [Row], side: Direction, kind: Kind) -> Set<Code> {
-  claim every code: Code { result.has(code) == table_has_on(rows, side, kind, code) }
+fn codes_in_table(rows: [Row], direction: Direction, kind: Kind) -> Set<Code> {
+  claim every code: Code {
+    result.has(code) == table_has_on(rows, direction, kind, code)
+  }
 
   var codes = Set<Code>()
   for row in rows {
-    cell = match side {
+    cell = match direction {
       :arrival => cell_of(row.arrival, kind)
       :departure => cell_of(row.departure, kind)
     }
@@ -89,47 +95,51 @@ fn code_of(leg: Leg, kind: Kind) -> Code {
   }
 }
 
-// The codes of one kind that a file has on each side.
+// The codes of one kind that a file has in each direction.
 data Codes { arrival: Set<Code>, departure: Set<Code> }
 
 fn Codes.has(self, code: Code) -> Bool { @arrival.has(code) or @departure.has(code) }
 
 fn Codes.all(self) -> Set<Code> { @arrival.union(@departure) }
 
-fn warning(code: Code, named: Codes, flown: Codes, lists_unnamed: Bool) -> Unmatched? {
-  if not named.has(code) {
-    if lists_unnamed and flown.has(code) { Unmatched { code, only_in: :timetable } } else { none }
-  } else if not flown.has(code) {
-    Unmatched { code, only_in: :table }
-  } else if named.arrival.has(code) and not flown.arrival.has(code) {
-    Unmatched { code, only_in: :table, side: :arrival }
-  } else if named.departure.has(code) and not flown.departure.has(code) {
-    Unmatched { code, only_in: :table, side: :departure }
-  } else {
-    none
+// Says what's amiss with a code that the table names, or that's flown, or both.
+fn mismatch_of(code: Code, named: Codes, flown: Codes) -> Mismatch? {
+  // If a file doesn't have the code at all, there's no direction to point out.
+  if not named.has(code) { return :only_in_timetable }
+  if not flown.has(code) { return :only_in_table }
+
+  // Flights have it in at least one direction, so at most one of these holds.
+  if named.arrival.has(code) and not flown.arrival.has(code) { return :only_in_table_for(:arrival) }
+  if named.departure.has(code) and not flown.departure.has(code) {
+    return :only_in_table_for(:departure)
   }
+
+  none
 }
 
-fn warnings(named: Codes, flown: Codes, lists_unnamed: Bool) -> List<Unmatched> {
+// Returns those of the codes that have something amiss, in ASCII order.
+fn unmatched_among(to_check: Set<Code>, named: Codes, flown: Codes) -> List<Unmatched> {
   claim every each: Unmatched {
-    result.has(each) == (warning(each.code, named, flown, lists_unnamed) == each)
+    result.has(each)
+      == (to_check.has(each.code) and mismatch_of(each.code, named, flown) == each.mismatch)
   }
 
   claim every at in 1..result.size { result[at - 1].code < result[at].code }
 
-  codes = named.all().union(flown.all()).keys().sorted()
-  prove every code: Code { codes.has(code) == (named.has(code) or flown.has(code)) }
+  codes = to_check.keys().sorted()
+  prove every code: Code { codes.has(code) == to_check.has(code) }
   var found = List<Unmatched>()
   for done, code in codes {
     invariant every each: Unmatched {
       found.has(each)
-        == (codes[..done].has(each.code)
-          and warning(each.code, named, flown, lists_unnamed) == each)
+        == (codes[..done].has(each.code) and mismatch_of(each.code, named, flown) == each.mismatch)
     }
 
     invariant every each in found { done == codes.size or each.code < codes[done] }
 
-    if warning(code, named, flown, lists_unnamed) is some(each) { found.push(each) }
+    if mismatch_of(code, named, flown) is some(mismatch) {
+      found.push(Unmatched { code, mismatch })
+    }
   }
 
   found
@@ -138,12 +148,12 @@ fn warnings(named: Codes, flown: Codes, lists_unnamed: Bool) -> List<Unmatched> 
 // Returns the codes of this kind to warn about, in ASCII order.
 pub fn find_all(rows: [Row], timetable: Timetable, kind: Kind) -> List<Unmatched> {
   claim every code: Code {
-    result.has(Unmatched { code, only_in: :table })
+    result.has(Unmatched { code, mismatch: :only_in_table })
       == (table_has(rows, kind, code) and not timetable_has(timetable, kind, code))
   }
 
   claim every code: Code {
-    result.has(Unmatched { code, only_in: :timetable })
+    result.has(Unmatched { code, mismatch: :only_in_timetable })
       == (kind == :terminal
         and names_a_terminal(rows)
         and timetable_has(timetable, kind, code)
@@ -151,20 +161,18 @@ pub fn find_all(rows: [Row], timetable: Timetable, kind: Kind) -> List<Unmatched
   }
 
   claim every code: Code {
-    result.has(Unmatched { code, only_in: :table, side: :arrival })
+    result.has(Unmatched { code, mismatch: :only_in_table_for(:arrival) })
       == (table_has_on(rows, :arrival, kind, code)
         and not any_flight_has(timetable.arrivals, kind, code)
         and any_flight_has(timetable.departures, kind, code))
   }
 
   claim every code: Code {
-    result.has(Unmatched { code, only_in: :table, side: :departure })
+    result.has(Unmatched { code, mismatch: :only_in_table_for(:departure) })
       == (table_has_on(rows, :departure, kind, code)
         and not any_flight_has(timetable.departures, kind, code)
         and any_flight_has(timetable.arrivals, kind, code))
   }
-
-  claim every each in result { each.only_in == :table or each.side is none }
 
   // If a row's code leaves it with no flight to cover, that's never kept quiet.
   claim every row in rows {
@@ -184,8 +192,15 @@ pub fn find_all(rows: [Row], timetable: Timetable, kind: Kind) -> List<Unmatched
     departure: codes_of_flights(timetable.departures, kind),
   }
 
-  // Most airlines have no exceptions, and a table needn't go by terminals at all.
-  lists_unnamed = kind == :terminal
-    and rows.any(row => row.arrival.terminal is not none or row.departure.terminal is not none)
-  warnings(named, flown, lists_unnamed)
+  // Most airlines have no exceptions, and a table needn't go by terminals at all. So the flights'
+  // codes are only checked if they're terminals, and the table names some terminal.
+  goes_by_terminals =
+    rows.any(row => row.arrival.terminal is not none or row.departure.terminal is not none)
+  to_check = if kind == :terminal and goes_by_terminals {
+    named.all().union(flown.all())
+  } else {
+    named.all()
+  }
+
+  unmatched_among(to_check, named, flown)
 }
